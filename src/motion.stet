@@ -1,0 +1,157 @@
+// How a penguin moves: which moves it may make, and where each one takes it.
+import ./grid { Square, Travel }
+import ./slope { Ground, Slope, polished }
+
+pub const top_speed = 4
+pub const top_sideways_speed = 3
+pub const waddling_speed = 1
+
+pub data Velocity { downhill: Int, sideways: Int }
+
+pub const at_rest = Velocity { downhill: 0, sideways: 0 }
+
+pub data Pose { square: Square, velocity: Velocity = at_rest }
+
+pub type Unit = Int where -1 <= it <= 1
+
+// A change of velocity for a slide, or a single step for a waddle.
+pub data Nudge { downhill: Unit, sideways: Unit }
+
+pub type Move = slide(Nudge) | waddle(Nudge)
+
+pub type Refusal =
+  | no_grip
+  | too_fast
+  | too_fast_sideways
+  | uphill
+  | too_fast_to_stand
+  | rock_in_the_way
+
+pub type Ending = clear | in_drift | crashed | ashore
+
+// `path` has every square that the bird was on, from where it began to where it stopped.
+pub data Outcome { path: List<Square>, pose: Pose, ending: Ending }
+
+fn has_grip(ground: Ground, nudge: Nudge) -> Bool {
+  match ground {
+    :ice => nudge.sideways == 0
+    :slick => nudge.sideways == 0 or nudge.downhill == 0
+    :fresh | :drift | :rock | :sea => true
+  }
+}
+
+fn Velocity.plus(self, nudge: Nudge) -> Velocity {
+  Velocity { downhill: @downhill + nudge.downhill, sideways: @sideways + nudge.sideways }
+}
+
+pub fn Pose.can_stand(self) -> Bool {
+  @velocity.downhill <= waddling_speed and @velocity.sideways.abs() <= waddling_speed
+}
+
+// Returns why the move can't be made, or none if it can. A slide that crashes is allowed.
+pub fn refusal(course: Slope, pose: Pose, move: Move) -> Refusal? {
+  match move {
+    :slide(nudge) => {
+      velocity = pose.velocity.plus(nudge)
+      if not has_grip(course.at(pose.square), nudge) { return :no_grip }
+      if velocity.downhill < 0 { return :uphill }
+      if velocity.downhill > top_speed { return :too_fast }
+      if velocity.sideways.abs() > top_sideways_speed { return :too_fast_sideways }
+    }
+    :waddle(step) => {
+      from = pose.square
+      to = Square { column: from.column + step.downhill, row: from.row + step.sideways }
+      if not pose.can_stand() { return :too_fast_to_stand }
+      if course.at(to) == :rock { return :rock_in_the_way }
+    }
+  }
+
+  none
+}
+
+pub fn is_allowed(course: Slope, pose: Pose, move: Move) -> Bool {
+  refusal(course, pose, move) is none
+}
+
+// Returns how far the move goes if nothing is in its way.
+pub fn travel(course: Slope, pose: Pose, move: Move) -> Travel {
+  require is_allowed(course, pose, move)
+
+  match move {
+    :slide(nudge) => {
+      velocity = pose.velocity.plus(nudge)
+      Travel { columns: velocity.downhill + course.at(pose.square).glide, rows: velocity.sideways }
+    }
+    :waddle(step) => Travel { columns: step.downhill, rows: step.sideways }
+  }
+}
+
+// Follows a line to the first thing that stops a bird, and returns how many of its squares the
+// bird was on. It stops in a drift or the sea, but just short of a rock.
+fn follow(course: Slope, line: [Square]) -> (Int, Ending) {
+  for at in 1..line.size {
+    match course.at(line[at]) {
+      :rock => return (at, :crashed)
+      :drift => return (at + 1, :in_drift)
+      :sea => return (at + 1, :ashore)
+      :fresh | :slick | :ice => {}
+    }
+  }
+
+  (line.size, :clear)
+}
+
+pub fn outcome(course: Slope, pose: Pose, move: Move) -> Outcome {
+  require is_allowed(course, pose, move)
+
+  // The bird goes along its line without leaving a square out, and never onto a rock.
+  spec whole_line = grid.line(pose.square, travel(course, pose, move))
+  claim 1 <= result.path.size <= whole_line.size and result.path == whole_line[..result.path.size]
+  claim result.pose.square == result.path[result.path.size - 1]
+  claim every at in 1..result.path.size { course.at(result.path[at]) != :rock }
+
+  // It passes no drift, and stops early only for something that's really there.
+  claim every at in 1..result.path.size - 1 { course.at(result.path[at]) is :fresh | :slick | :ice }
+  claim match result.ending {
+    :clear => result.path.size == whole_line.size
+    :in_drift => course.at(result.pose.square) == :drift
+    :ashore => course.at(result.pose.square) == :sea
+    :crashed => whole_line.get(result.path.size) is some(next) and course.at(next) == :rock
+  }
+
+  // A slide keeps its velocity, apart from the nudge, unless something stops it.
+  claim if move is :slide(nudge) and result.ending == :clear {
+    result.pose.velocity.downhill == pose.velocity.downhill + nudge.downhill
+      and result.pose.velocity.sideways == pose.velocity.sideways + nudge.sideways
+  } else {
+    result.pose.velocity == at_rest
+  }
+
+  var path = grid.line(pose.square, travel(course, pose, move))
+  (reached, ending) = follow(course, path)
+  path.truncate(reached)
+  velocity = match move {
+    :slide(nudge) if ending == :clear => pose.velocity.plus(nudge)
+    else => at_rest
+  }
+
+  square = path[reached - 1]
+  Outcome { path, pose: Pose { square, velocity }, ending }
+}
+
+// Each polish up to ice carries a slide further, and takes away a way to steer but adds none.
+pub proof fn polish_is_faster_and_harder_to_steer(ground: Ground) {
+  require ground is :fresh | :slick
+
+  claim polished(ground).glide > ground.glide
+  claim every nudge: Nudge {
+    if has_grip(polished(ground), nudge) { has_grip(ground, nudge) }
+  }
+
+  claim any nudge: Nudge {
+    nudge.sideways != 0 and has_grip(ground, nudge) and not has_grip(polished(ground), nudge)
+  }
+
+  spec lost = Nudge { downhill: if ground == :fresh { 1 } else { 0 }, sideways: 1 }
+  prove has_grip(ground, lost) and not has_grip(polished(ground), lost)
+}
