@@ -1,0 +1,124 @@
+// The state of a race. Only this module can change it.
+import arrays
+import ./grid { Square }
+import ./motion { Move, Outcome, Pose }
+import ./slope { Slope }
+
+// The birds move in this order, so nothing changes between the player's view and their move.
+pub table Penguin | title: Str | symbol: Char | lane: Int {
+  you             | "You"      | '@'          | 5
+  pip             | "Pip"      | 'P'          | 7
+  bruno           | "Bruno"    | 'B'          | 3
+  mako            | "Mako"     | 'M'          | 9
+}
+
+// A time is in hundredths of a round.
+pub type Status = racing | dazed | finished(time: Int) | retired
+
+// One move that a bird has made.
+pub data Leg { round: Int, move: Move, outcome: Outcome }
+
+pub data Bird { pose: Pose, status: Status = :racing, legs: List<Leg> = [] }
+
+pub fn Bird.is_on_course(self) -> Bool { @status is :racing | :dazed }
+
+pub type Race { pub readonly course: Slope, pub readonly round: Int, birds: [Bird; 4] }
+
+pub fn Race.new(course: Slope) -> Race {
+  Race.starting_at(course, arrays.map(Penguin.all, penguin => {
+    Pose { square: Square { column: 0, row: penguin.lane } }
+  }))
+}
+
+pub fn Race.starting_at(course: Slope, poses: [Pose; 4]) -> Race {
+  Race { course, round: 1, birds: arrays.map(poses, pose => Bird { pose }) }
+}
+
+pub fn Race.bird(self, penguin: Penguin) -> read Bird { @birds[Int(penguin)] }
+
+pub fn Race.is_over(self) -> Bool { not @birds.any(bird => bird.is_on_course()) }
+
+// Returns the slope as this move would leave it.
+pub fn Race.course_after(self, penguin: Penguin, move: Move, outcome: Outcome) -> Slope {
+  var course = @course
+  if move is :slide(_) {
+    var occupied = @birds.map(bird => bird.pose.square)
+    occupied[Int(penguin)] = outcome.pose.square
+    course.polish(outcome.path, occupied)
+  }
+
+  course
+}
+
+// The clock stops partway through a round, as the bird crosses the water's edge.
+fn finishing_time(round: Int, from: Square, speed: Int) -> Int {
+  hundredths_to_edge = 100 * (slope.length - from.column) - 50
+  100 * (round - 1) + hundredths_to_edge / speed
+}
+
+pub fn Race.play(edit self, penguin: Penguin, move: Move) -> Leg {
+  require @bird(penguin).status == :racing
+  require motion.is_allowed(@course, @bird(penguin).pose, move)
+
+  claim result.outcome == motion.outcome(old @course, (old self).bird(penguin).pose, move)
+  claim @bird(penguin).pose == result.outcome.pose
+
+  // Snow changes only where this bird has just slid, and no rock comes or goes.
+  claim every square: Square {
+    if @course.at(square) != (old @course).at(square) {
+      move is :slide(_) and result.outcome.path.has(square)
+    }
+  }
+
+  claim every square: Square {
+    (@course.at(square) == :rock) == ((old @course).at(square) == :rock)
+  }
+
+  start = @bird(penguin).pose
+  speed = motion.travel(@course, start, move).columns
+  outcome = motion.outcome(@course, start, move)
+  leg = Leg { round: @round, move, outcome }
+  @course = @course_after(penguin, move, outcome)
+
+  edit bird = @birds[Int(penguin)]
+  bird.pose = outcome.pose
+  bird.legs.push(leg)
+  bird.status = match outcome.ending {
+    :clear | :in_drift => :racing
+    :crashed => :dazed
+    :ashore => :finished(finishing_time(@round, start.square, speed))
+  }
+
+  leg
+}
+
+// A bird that has crashed spends its next turn on this.
+pub fn Race.recover(edit self, penguin: Penguin) {
+  require @bird(penguin).status == :dazed
+  claim @course == old @course
+
+  @birds[Int(penguin)].status = :racing
+}
+
+pub fn Race.retire(edit self, penguin: Penguin) {
+  require @bird(penguin).is_on_course()
+  claim @course == old @course
+
+  @birds[Int(penguin)].status = :retired
+}
+
+pub fn Race.end_round(edit self) {
+  claim @course == old @course
+
+  @round += 1
+}
+
+// Birds with the same time share a place. One that hasn't finished has none.
+pub fn Race.place(self, penguin: Penguin) -> Int? {
+  :finished(time) = @bird(penguin).status else return none
+  1 + @birds.count(other => other.status is :finished(other_time) and other_time < time)
+}
+
+pub fn Race.finishing_order(self) -> List<Penguin> {
+  Penguin.all.sorted_by(penguin => @place(penguin) else (@birds.size + 1))
+}

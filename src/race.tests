@@ -1,0 +1,55 @@
+import ./helpers { pose_at, sketch, slide, waddle }
+
+fn race_on(rows: [Str], you: Pose, pip: Pose = pose_at(0, 10)) -> Race {
+  Race.starting_at(sketch(rows), [you, pip, pose_at(0, 11), pose_at(0, 12)])
+}
+
+test "a slide polishes each square that it leaves by one grade" {
+  var race = race_on(["*.-=.."], pose_at(0, 0, 4))
+  _ = race.play(:you, slide(0, 0))
+  expect race.course == sketch([".-==.."])
+}
+
+test "neither a waddle nor lying still changes the snow" {
+  var race = race_on([], pose_at(0, 0))
+  _ = race.play(:you, each(waddle(1, 1), slide(0, 0)))
+  expect race.course == sketch([])
+}
+
+test "a slide hops over another bird, and leaves the snow under it alone" {
+  var race = race_on([], pose_at(0, 0, 4), pose_at(2, 0))
+  _ = race.play(:you, slide(0, 0))
+  expect race.course == sketch(["--.-."])
+}
+
+test "the same line is faster for the bird behind" {
+  var race = race_on([], pose_at(2, 0, 4), pose_at(0, 0, 4))
+  _ = race.play(:you, slide(0, 0))
+  _ = race.play(:pip, slide(0, 0))
+  expect race.play(:pip, slide(0, 0)).outcome.pose == pose_at(9, 0, 4)
+}
+
+test "a crash polishes nothing past the rock, and dazes the bird" {
+  var race = race_on(["...#."], pose_at(0, 0, 4))
+  _ = race.play(:you, slide(0, 0))
+  expect race.course == sketch(["--.#."])
+  expect race.bird(:you).status == :dazed
+  race.recover(:you)
+  expect race.bird(:you).status == :racing
+}
+
+test "the clock and not the order of turns decides a close finish" {
+  poses = [pose_at(68, 0, 4), pose_at(0, 1), pose_at(70, 2, 4), pose_at(70, 3, 4)]
+  var race = Race.starting_at(sketch([]), poses)
+  race.end_round()
+  race.retire(:pip)
+  for penguin in [Penguin.you, :bruno, :mako] {
+    expect not race.is_over()
+    _ = race.play(penguin, slide(0, 0))
+  }
+
+  expect race.is_over()
+  expect race.bird(:you).status == :finished(187)
+  expect race.finishing_order() == [:bruno, :mako, :you, :pip]
+  expect race.finishing_order().map(penguin => race.place(penguin)) == [1, 1, 3, none]
+}
