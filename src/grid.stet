@@ -7,7 +7,7 @@ pub data Square { column: Int, row: Int }
 pub data Travel { columns: Reach, rows: Reach }
 
 // No move goes further than the top speed plus the glide of ice.
-type Reach = Int where -6 <= it <= 6
+type Reach = Int where -7 <= it <= 7
 
 // Whether a line from the middle of one square to the middle of another passes through the inside
 // of the square that is this far from its start. Touching a corner doesn't count.

@@ -2,7 +2,7 @@
 import ./grid { Square, Travel }
 import ./slope { Ground, Slope, polished }
 
-pub const top_speed = 4
+pub const top_speed = 5
 pub const top_sideways_speed = 3
 pub const waddling_speed = 1
 

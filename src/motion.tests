@@ -52,7 +52,8 @@ test "slick snow allows one change at a time, and ice no steering" {
 }
 
 test "speed has limits" {
-  expect refusal(sketch([]), pose_at(5, 5, 4), slide(1, 0)) == :too_fast
+  expect refusal(sketch([]), pose_at(5, 5, 4), slide(1, 0)) is none
+  expect refusal(sketch([]), pose_at(5, 5, 5), slide(1, 0)) == :too_fast
   expect refusal(sketch([]), pose_at(5, 5, 1, -3), slide(0, -1)) == :too_fast_sideways
   expect refusal(sketch([]), pose_at(5, 5), slide(-1, 0)) == :uphill
 }

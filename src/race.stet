@@ -4,12 +4,12 @@ import ./grid { Square }
 import ./motion { Move, Outcome, Pose }
 import ./slope { Slope }
 
-// The birds move in this order, so nothing changes between the player's view and their move.
+// The birds move in this order, so the player sees the rivals' polish before choosing a move.
 pub table Penguin | title: Str | symbol: Char | lane: Int {
-  you             | "You"      | '@'          | 5
-  pip             | "Pip"      | 'P'          | 7
-  bruno           | "Bruno"    | 'B'          | 3
+  pip             | "Pip"      | 'P'          | 3
+  bruno           | "Bruno"    | 'B'          | 5
   mako            | "Mako"     | 'M'          | 9
+  you             | "You"      | '@'          | 7
 }
 
 // A time is in hundredths of a round.
@@ -38,13 +38,16 @@ pub fn Race.bird(self, penguin: Penguin) -> read Bird { @birds[Int(penguin)] }
 
 pub fn Race.is_over(self) -> Bool { not @birds.any(bird => bird.is_on_course()) }
 
-// Returns the slope as this move would leave it.
-pub fn Race.course_after(self, penguin: Penguin, move: Move, outcome: Outcome) -> Slope {
+// Returns the slope as this move would leave it. A slide polishes each square that it leaves, apart
+// from one where it hops over another bird. It does polish a square that it was sharing, or else
+// the bird behind could copy its every move for a dead heat.
+pub fn Race.course_after(self, move: Move, outcome: Outcome) -> Slope {
   var course = @course
   if move is :slide(_) {
-    var occupied = @birds.map(bird => bird.pose.square)
-    occupied[Int(penguin)] = outcome.pose.square
-    course.polish(outcome.path, occupied)
+    start = outcome.path[0]
+    var spared = @birds.map(bird => bird.pose.square).filter(square => square != start)
+    spared.push(outcome.pose.square)
+    course.polish(outcome.path, spared)
   }
 
   course
@@ -78,7 +81,7 @@ pub fn Race.play(edit self, penguin: Penguin, move: Move) -> Leg {
   speed = motion.travel(@course, start, move).columns
   outcome = motion.outcome(@course, start, move)
   leg = Leg { round: @round, move, outcome }
-  @course = @course_after(penguin, move, outcome)
+  @course = @course_after(move, outcome)
 
   edit bird = @birds[Int(penguin)]
   bird.pose = outcome.pose

@@ -1,7 +1,7 @@
 import ./helpers { pose_at, sketch, slide, waddle }
 
 fn race_on(rows: [Str], you: Pose, pip: Pose = pose_at(0, 10)) -> Race {
-  Race.starting_at(sketch(rows), [you, pip, pose_at(0, 11), pose_at(0, 12)])
+  Race.starting_at(sketch(rows), [pip, pose_at(0, 11), pose_at(0, 12), you])
 }
 
 test "a slide polishes each square that it leaves by one grade" {
@@ -22,6 +22,12 @@ test "a slide hops over another bird, and leaves the snow under it alone" {
   expect race.course == sketch(["--.-."])
 }
 
+test "leaving a shared square polishes it under the other bird" {
+  var race = race_on([], pose_at(0, 0, 2), pose_at(0, 0))
+  _ = race.play(:you, slide(0, 0))
+  expect race.course == sketch(["--."])
+}
+
 test "the same line is faster for the bird behind" {
   var race = race_on([], pose_at(2, 0, 4), pose_at(0, 0, 4))
   _ = race.play(:you, slide(0, 0))
@@ -39,17 +45,17 @@ test "a crash polishes nothing past the rock, and dazes the bird" {
 }
 
 test "the clock and not the order of turns decides a close finish" {
-  poses = [pose_at(68, 0, 4), pose_at(0, 1), pose_at(70, 2, 4), pose_at(70, 3, 4)]
+  poses = [pose_at(0, 0), pose_at(68, 1, 4), pose_at(70, 2, 4), pose_at(70, 3, 4)]
   var race = Race.starting_at(sketch([]), poses)
   race.end_round()
   race.retire(:pip)
-  for penguin in [Penguin.you, :bruno, :mako] {
+  for penguin in [Penguin.bruno, :mako, :you] {
     expect not race.is_over()
     _ = race.play(penguin, slide(0, 0))
   }
 
   expect race.is_over()
-  expect race.bird(:you).status == :finished(187)
-  expect race.finishing_order() == [:bruno, :mako, :you, :pip]
+  expect race.bird(:bruno).status == :finished(187)
+  expect race.finishing_order() == [:mako, :you, :bruno, :pip]
   expect race.finishing_order().map(penguin => race.place(penguin)) == [1, 1, 3, none]
 }

@@ -34,16 +34,16 @@ pub fn Slope.at(self, square: Square) -> Ground {
   @columns[square.column][square.row]
 }
 
-// Polishes each square of a slide's path, apart from those that a bird is lying on.
-pub fn Slope.polish(edit self, path: [Square], occupied: [Square]) {
+// Polishes each square of a slide's path, apart from those that are spared.
+pub fn Slope.polish(edit self, path: [Square], spared: [Square]) {
   claim every square: Square {
-    if not path.has(square) or occupied.has(square) { @at(square) == (old self).at(square) }
+    if not path.has(square) or spared.has(square) { @at(square) == (old self).at(square) }
   }
 
   claim every square: Square { (@at(square) == :rock) == ((old self).at(square) == :rock) }
 
   for square in path {
-    if occupied.has(square) or @at(square) is :rock | :sea { continue }
+    if spared.has(square) or @at(square) is :rock | :sea { continue }
     @columns[square.column][square.row] = polished(@at(square))
   }
 }
