@@ -5,11 +5,12 @@ import ./motion { Move, Outcome, Pose }
 import ./slope { Slope }
 
 // The birds move in this order, so the player sees the rivals' polish before choosing a move.
-pub table Penguin | title: Str | symbol: Char | lane: Int {
-  pip             | "Pip"      | 'P'          | 3
-  bruno           | "Bruno"    | 'B'          | 5
-  mako            | "Mako"     | 'M'          | 9
-  you             | "You"      | '@'          | 7
+// The rivals start ahead, since a bird can only polish the snow for those behind it.
+pub table Penguin | title: Str | symbol: Char | start: Square {
+  pip             | "Pip"      | 'P'          | Square { column: 4, row: 3 }
+  bruno           | "Bruno"    | 'B'          | Square { column: 6, row: 5 }
+  mako            | "Mako"     | 'M'          | Square { column: 2, row: 9 }
+  you             | "You"      | '@'          | Square { column: 0, row: 7 }
 }
 
 // A time is in hundredths of a round.
@@ -25,9 +26,7 @@ pub fn Bird.is_on_course(self) -> Bool { @status is :racing | :dazed }
 pub type Race { pub readonly course: Slope, pub readonly round: Int, birds: [Bird; 4] }
 
 pub fn Race.new(course: Slope) -> Race {
-  Race.starting_at(course, arrays.map(Penguin.all, penguin => {
-    Pose { square: Square { column: 0, row: penguin.lane } }
-  }))
+  Race.starting_at(course, arrays.map(Penguin.all, penguin => Pose { square: penguin.start }))
 }
 
 pub fn Race.starting_at(course: Slope, poses: [Pose; 4]) -> Race {

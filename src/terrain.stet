@@ -6,7 +6,7 @@ import random
 import ./grid { Square }
 import ./slope { Slope, length, width }
 
-// The first columns are straight and clear, so that every lane has a fair start.
+// The first columns are straight and clear, and the birds start in them.
 const run_up = 8
 const half_valley = 3
 const boulder_tries = 40

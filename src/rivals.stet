@@ -1,0 +1,183 @@
+// How a computer bird chooses its move.
+//
+// A plan's score is the sum of the columns that it has reached after each of its moves, so ground
+// that's gained sooner counts for more.
+import ./motion { Move, Nudge, Outcome, Pose }
+import ./race { Penguin, Race }
+import ./slope { Slope }
+
+// A bird plans `foresight` moves ahead, and will give up as much as `spite` points of its score to
+// send the player wide.
+pub data Style { foresight: Int, spite: Int }
+
+pub table style_of(penguin: Penguin) -> Style? {
+  :pip   => Style { foresight: 3, spite: 3 }
+  :bruno => Style { foresight: 3, spite: 12 }
+  :mako  => Style { foresight: 4, spite: 4 }
+  :you   => none
+}
+
+// Whether a move's polish spoils the player's line, and if so, whether the bird left its own best
+// line to do it.
+pub type Mischief = harmless | in_passing | on_purpose
+
+pub data Choice { move: Move, mischief: Mischief }
+
+type Option { move: Move, score: Int, sends_wide: Bool }
+
+// Rivals expect the player to plan this many moves ahead.
+const player_foresight = 4
+const crash_penalty = 12
+const crowding_penalty = 3
+const shore_bonus = 8
+
+const all_moves = list_moves()
+
+// Beyond its first move, a plan only waddles downhill, which keeps the search small.
+const later_moves = all_moves.filter(move => not (move is :waddle(step) and step.downhill < 1))
+
+// The first of two equal moves is chosen, so these begin with the fastest and straightest.
+fn list_moves() -> List<Move> {
+  var moves = List<Move>()
+  for downhill in [1, 0, -1] {
+    for sideways in [0, -1, 1] {
+      moves.push(:slide(Nudge { downhill, sideways }))
+      moves.push(:waddle(Nudge { downhill, sideways }))
+    }
+  }
+
+  moves
+}
+
+// Returns the score of the best plan of this many moves.
+fn best_score(course: Slope, pose: Pose, moves: Int) -> Int {
+  if moves == 0 { return 0 }
+
+  var best = Int.min_value()
+  for move in later_moves {
+    if not motion.is_allowed(course, pose, move) { continue }
+    best = max(best, score_from(course, motion.outcome(course, pose, move), moves))
+  }
+
+  best
+}
+
+// The same, for the plans whose first move has this outcome.
+fn score_from(course: Slope, first: Outcome, moves: Int) -> Int {
+  column = first.pose.square.column
+  match first.ending {
+    :ashore => (column + shore_bonus) * moves
+    :crashed => column * moves - crash_penalty
+    :clear | :in_drift => column + best_score(course, first.pose, moves - 1)
+  }
+}
+
+// Returns the moves that the player would be wise to make next, for as long as they run clear.
+fn expected_line(race: Race) -> List<Move> {
+  player = race.bird(:you)
+  if not player.is_on_course() { return [] }
+
+  var line = List<Move>(), pose = player.pose
+  for moves_left in reverse 1..player_foresight + 1 {
+    moves = candidates(race.course, pose)
+    best = moves.max_by(move => {
+      score_from(race.course, motion.outcome(race.course, pose, move), moves_left)
+    }) else panic("a bird can always coast")
+
+    outcome = motion.outcome(race.course, pose, best)
+    if outcome.ending is :crashed | :in_drift { break }
+    line.push(best)
+    if outcome.ending == :ashore { break }
+    pose = outcome.pose
+  }
+
+  line
+}
+
+// Whether a bird that tried to hold this line would lose its grip, or end up in a rock or a drift.
+fn goes_wide(course: Slope, start: Pose, line: [Move]) -> Bool {
+  var pose = start
+  for move in line {
+    if not motion.is_allowed(course, pose, move) { return true }
+    outcome = motion.outcome(course, pose, move)
+    match outcome.ending {
+      :crashed | :in_drift => return true
+      :ashore => return false
+      :clear => pose = outcome.pose
+    }
+  }
+
+  false
+}
+
+spec fn is_safe(course: Slope, pose: Pose, move: Move) -> Bool {
+  motion.is_allowed(course, pose, move) and motion.outcome(course, pose, move).ending != :crashed
+}
+
+// Returns the moves that don't crash, or if there are none, all those that are allowed.
+fn candidates(course: Slope, pose: Pose) -> List<Move> {
+  claim every move in result { motion.is_allowed(course, pose, move) }
+  claim every other: Move {
+    if is_safe(course, pose, other) {
+      every move in result { is_safe(course, pose, move) }
+    }
+  }
+
+  prove every move: Move { all_moves.has(move) }
+  var safe = List<Move>(), crashes = List<Move>()
+  for at, move in all_moves {
+    invariant every kept in safe { is_safe(course, pose, kept) }
+    invariant every kept in crashes { motion.is_allowed(course, pose, kept) }
+    invariant if safe.is_empty() {
+      every tried in all_moves[..at] { not is_safe(course, pose, tried) }
+    }
+
+    if not motion.is_allowed(course, pose, move) { continue }
+    if motion.outcome(course, pose, move).ending == :crashed {
+      crashes.push(move)
+    } else {
+      safe.push(move)
+    }
+  }
+
+  if safe.is_empty() { crashes } else { safe }
+}
+
+fn weigh(race: Race, penguin: Penguin, style: Style, move: Move, player_line: [Move]) -> Option {
+  outcome = motion.outcome(race.course, race.bird(penguin).pose, move)
+  var score = score_from(race.course, outcome, style.foresight)
+
+  // A bird that's already there will polish the square as it leaves, which upsets the plan.
+  is_crowded = outcome.ending != :ashore
+    and Penguin.all.any(
+      other => other != penguin and race.bird(other).pose.square == outcome.pose.square
+    )
+  if is_crowded { score -= crowding_penalty }
+
+  sends_wide = goes_wide(race.course_after(move, outcome), race.bird(:you).pose, player_line)
+  Option { move, score, sends_wide }
+}
+
+fn pick(race: Race, penguin: Penguin, style: Style, moves: [Move]) -> Choice {
+  claim moves.has(result.move)
+
+  player_line = expected_line(race)
+  options = moves.map(move => weigh(race, penguin, style, move, player_line))
+  fastest = options.max_by(option => option.score) else panic("a bird can always coast")
+  chosen = options.max_by(option => option.score + if option.sends_wide { style.spite } else { 0 })
+    else panic("a bird can always coast")
+  if not chosen.sends_wide { return Choice { move: chosen.move, mischief: :harmless } }
+  Choice { move: chosen.move, mischief: if fastest.sends_wide { :in_passing } else { :on_purpose } }
+}
+
+pub fn choose(race: Race, penguin: Penguin, style: Style) -> Choice {
+  spec pose = race.bird(penguin).pose
+  claim motion.is_allowed(race.course, pose, result.move)
+
+  // A rival never chooses an immediate crash when a safe move exists.
+  claim every move: Move {
+    if is_safe(race.course, pose, move) { is_safe(race.course, pose, result.move) }
+  }
+
+  pick(race, penguin, style, candidates(race.course, race.bird(penguin).pose))
+}

@@ -1,0 +1,78 @@
+import ./helpers { pose_at, sketch, slide }
+import ./terrain
+
+const stand_in = Style { foresight: 3, spite: 0 }
+
+fn pip_alone(rows: [Str], pose: Pose) -> Race {
+  var race = Race.starting_at(sketch(rows), [pose, pose_at(0, 10), pose_at(0, 11), pose_at(0, 12)])
+  race.retire(:you)
+  race
+}
+
+// Runs a whole race with a stand-in for the player, and shows each choice to `watch` first.
+fn watch_race(seed: Int, watch: fn(Race, Penguin, Choice)) {
+  var race = Race.new(terrain.generate(seed))
+  while not race.is_over() {
+    expect race.round <= slope.length  // Waddling all the way would have got there by now.
+    for penguin in Penguin.all {
+      if race.bird(penguin).status == :dazed {
+        race.recover(penguin)
+      } else if race.bird(penguin).status == :racing {
+        choice = choose(race, penguin, style_of(penguin) else stand_in)
+        watch(race, penguin, choice)
+        _ = race.play(penguin, choice.move)
+      }
+    }
+
+    race.end_round()
+  }
+}
+
+test "a rival finds the one safe move" {
+  race = pip_alone(["....#", "#####"], pose_at(0, 0, 4))
+  style = style_of(each(:pip, :bruno, :mako)) else panic("a rival has a style")
+  expect choose(race, :pip, style).move == slide(-1, 0)
+}
+
+test "a rival that has to crash still moves" {
+  var race = pip_alone([".#", "##"], pose_at(0, 0, 4))
+  expect race.play(:pip, choose(race, :pip, stand_in).move).outcome.ending == :crashed
+}
+
+test "a rival brakes for a wall that is three moves away" {
+  race = pip_alone([".......#", "########"], pose_at(0, 0, 4))
+  expect choose(race, :pip, Style { foresight: 1, spite: 0 }).move == slide(1, 0)
+  expect choose(race, :pip, Style { foresight: 3, spite: 0 }).move == slide(-1, 0)
+}
+
+test "a rival will leave its best line just to send the player wide" {
+  set_time_limit(120s)
+  var traps = 0
+  for seed in 1..=6 {
+    watch_race(seed, (race, penguin, choice) => {
+      if choice.mischief != :on_purpose { return }
+      traps += 1
+
+      style = style_of(penguin) else panic("the stand-in has no spite")
+      expect choose(race, penguin, Style { ..style, spite: 0 }).move != choice.move
+
+      var after = copy race
+      _ = after.play(penguin, choice.move)
+      expect not goes_wide(race.course, race.bird(:you).pose, expected_line(race))
+      expect goes_wide(after.course, race.bird(:you).pose, expected_line(race))
+    })
+  }
+
+  expect traps > 0
+}
+
+test "every bird reaches the shore, and crashes only when it has to" {
+  set_time_limit(120s)
+  watch_race(each(10..20), (race, penguin, choice) => {
+    pose = race.bird(penguin).pose
+    if motion.outcome(race.course, pose, choice.move).ending != :crashed { return }
+    for move in all_moves.filter(move => motion.is_allowed(race.course, pose, move)) {
+      expect motion.outcome(race.course, pose, move).ending == :crashed
+    }
+  })
+}
