@@ -14,6 +14,10 @@ pub fn Chart.new(course: Slope) -> Chart {
   Chart { rows }
 }
 
+pub fn Chart.mark(edit self, square: Square, symbol: Char) {
+  @rows[square.row][square.column] = symbol
+}
+
 // Returns the picture's lines, with column numbers above it and row numbers beside it.
 pub fn Chart.lines(self) -> List<Text> {
   var ruler = "   "

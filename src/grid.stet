@@ -3,6 +3,10 @@
 
 pub data Square { column: Int, row: Int }
 
+pub Square is Shown {
+  fn text(self) -> Text { "{@column},{@row}" }
+}
+
 // How far one move goes.
 pub data Travel { columns: Reach, rows: Reach }
 

@@ -1,6 +1,7 @@
 // Short ways to set a scene in a test.
 import ./grid { Square }
 import ./motion { Move, Nudge, Pose, Unit, Velocity }
+import ./race { Race }
 import ./slope { Ground, Slope }
 
 // Returns a slope of fresh snow, with this picture in its top left corner.
@@ -18,6 +19,10 @@ pub fn sketch(rows: [Str]) -> Slope {
 
 pub fn pose_at(column: Int, row: Int, downhill: Int = 0, sideways: Int = 0) -> Pose {
   Pose { square: Square { column, row }, velocity: Velocity { downhill, sideways } }
+}
+
+pub fn race_on(rows: [Str], you: Pose, pip: Pose = pose_at(0, 10)) -> Race {
+  Race.starting_at(sketch(rows), [pip, pose_at(0, 11), pose_at(0, 12), you])
 }
 
 pub fn slide(downhill: Unit, sideways: Unit) -> Move { :slide(Nudge { downhill, sideways }) }

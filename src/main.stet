@@ -2,8 +2,9 @@
 //
 // Only this module reads and prints. The others take values and return values.
 import cli
-import ./chart { Chart }
+import ./race { Race }
 import ./terrain
+import ./view
 
 // A seed that the program picks is short, so that it's easy to type again.
 const random_seeds = 100_000
@@ -23,6 +24,8 @@ fn main() -> u8 {
   options = cli.read<Options>("belly-race") catch e { return cli.report(e) }
   seed = options.seed else Random.below(random_seeds)
   Console.print("BELLY RACE TO SHORE, on slope {seed}")
-  print_lines(Chart.new(terrain.generate(seed)).lines())
+  race = Race.new(terrain.generate(seed))
+  print_lines(view.course(race))
+  print_lines(view.menu(race))
   0
 }

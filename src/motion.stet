@@ -19,13 +19,14 @@ pub data Nudge { downhill: Unit, sideways: Unit }
 
 pub type Move = slide(Nudge) | waddle(Nudge)
 
-pub type Refusal =
-  | no_grip
-  | too_fast
-  | too_fast_sideways
-  | uphill
-  | too_fast_to_stand
-  | rock_in_the_way
+pub table Refusal   | label: Str  | reason: Str {
+  no_grip           | "no grip"   | "No grip! Slick snow allows one change at a time, and ice no steering."
+  too_fast          | "too fast"  | "You can't paddle any faster."
+  too_fast_sideways | "too sharp" | "You can't go sideways any faster."
+  uphill            | "uphill"    | "You can't slide uphill."
+  too_fast_to_stand | "too fast"  | "You're going too fast to stand up. Slow down first."
+  rock_in_the_way   | "rock"      | "There's a rock in the way."
+}
 
 pub type Ending = clear | in_drift | crashed | ashore
 

@@ -1,8 +1,4 @@
-import ./helpers { pose_at, sketch, slide, waddle }
-
-fn race_on(rows: [Str], you: Pose, pip: Pose = pose_at(0, 10)) -> Race {
-  Race.starting_at(sketch(rows), [pip, pose_at(0, 11), pose_at(0, 12), you])
-}
+import ./helpers { pose_at, race_on, sketch, slide, waddle }
 
 test "a slide polishes each square that it leaves by one grade" {
   var race = race_on(["*.-=.."], pose_at(0, 0, 4))
