@@ -2,7 +2,12 @@
 //
 // Only this module reads and prints. The others take values and return values.
 import cli
-import ./race { Race }
+import io
+import ./commands
+import ./commentary
+import ./motion { Move }
+import ./race { Penguin, Race }
+import ./rivals
 import ./terrain
 import ./view
 
@@ -20,12 +25,63 @@ fn print_lines(lines: [Text]) {
   for line in lines { Console.print(line) }
 }
 
+// Asks until the player gives a move that's allowed. Returns none if they quit or the input ends.
+fn ask_for_move(race: Race, edit input: io.Reader) -> Move? {
+  print_lines(view.menu(race))
+  loop {
+    Console.print(view.prompt(race))
+    line = try input.read_line()
+    match commands.parse(line) {
+      none => Console.print("Type one of q w e a s d z x c, or two numbers from -1 to 1.")
+      some(:quit) => return none
+      some(:help) => {
+        Console.print(commentary.help)
+        print_lines(view.course(race) + view.menu(race))
+      }
+      some(:play(move)) => {
+        refusal = motion.refusal(race.course, race.bird(:you).pose, move) else return move
+        Console.print(refusal.reason)
+      }
+    }
+  }
+}
+
+fn take_turn(edit race: Race, penguin: Penguin, edit input: io.Reader) {
+  if race.bird(penguin).status == :dazed {
+    race.recover(penguin)
+    Console.print(commentary.dazed(penguin))
+  } else if rivals.style_of(penguin) is some(style) {
+    choice = rivals.choose(race, penguin, style)
+    leg = race.play(penguin, choice.move)
+    Console.print(commentary.describe(penguin, leg) + commentary.aside(choice.mischief))
+  } else if ask_for_move(race, edit input) is some(move) {
+    Console.print(commentary.describe(penguin, race.play(penguin, move)))
+  } else {
+    race.retire(penguin)
+    Console.print("You sat down to watch the others finish.")
+  }
+}
+
+fn play_round(edit race: Race, edit input: io.Reader) {
+  Console.print("\nRound {race.round}")
+  for penguin in Penguin.all {
+    if penguin == :you { print_lines(view.course(race)) }
+    if race.bird(penguin).is_on_course() { take_turn(edit race, penguin, edit input) }
+  }
+
+  race.end_round()
+}
+
 fn main() -> u8 {
   options = cli.read<Options>("belly-race") catch e { return cli.report(e) }
   seed = options.seed else Random.below(random_seeds)
-  Console.print("BELLY RACE TO SHORE, on slope {seed}")
-  race = Race.new(terrain.generate(seed))
-  print_lines(view.course(race))
-  print_lines(view.menu(race))
+  Console.print("BELLY RACE TO SHORE, on slope {seed}\n")
+  Console.print(commentary.help)
+
+  var race = Race.new(terrain.generate(seed)), input = io.stdin()
+  while not race.is_over() {
+    play_round(edit race, edit input) catch e { return io.report(1, "belly-race: {e}") }
+  }
+
   0
 }

@@ -1,5 +1,5 @@
 // These tests run the real main on a simulated machine.
-import server/scenarios { run_command }
+import server/scenarios { becomes_true, run_command, start_command }
 
 fn with_game(scene: fn()) { scenarios.run(main, autostart: false, scene) }
 
@@ -15,5 +15,66 @@ test "a seed has to be a whole number" with scenarios {
   with_game(() => {
     expect run_command("--seed -5").exit_code == 0
     expect run_command("--seed snow").exit_code == 2
+  })
+}
+
+// Returns the lines that say what happened to the player, or why a move was refused.
+fn player_story(input: Str) -> List<Text> {
+  game = run_command("--seed 7", input: input)
+  expect game.exit_code == 0 and game.stderr == ""
+  game.stdout.lines()
+    .filter(line => line.starts_with("You ") and not line.starts_with("You are at"))
+    .map(line => "{line}")
+}
+
+test "the player keeps their speed from turn to turn" with scenarios {
+  with_game(() => {
+    expect player_story("waddle d\nd\n1 0\ns\nquit\n") == [
+      "You waddled to 1,7.",
+      "You slid to 2,7.",
+      "You slid to 4,7.",
+      "You slid to 6,7.",
+      "You sat down to watch the others finish.",
+    ]
+  })
+}
+
+test "help, nonsense and refused moves don't cost a turn" with scenarios {
+  with_game(() => {
+    output = run_command("--seed 7", input: "help\nfly\n\na\nd\n").stdout
+    (first_round, _) = output.cut_text("Round 2")
+    expect first_round.count("Type one of") == 2
+    expect first_round.contains("You can't slide uphill.")
+    expect first_round.contains("You slid to 1,7.")
+  })
+}
+
+test "a crash costs the next turn" with scenarios {
+  with_game(() => {
+    expect player_story("x\nx\ns\n")[1..4] == [
+      "You hit a rock and stopped at 0,9. CRASH!",
+      "You saw stars, and missed a turn.",
+      "You stayed at 0,9.",
+    ]
+  })
+}
+
+test "the rivals finish after the input ends, with the course printed each round" with scenarios {
+  with_game(() => {
+    output = run_command("--seed 7").stdout
+    expect output.count("Splash!") == 3
+    expect output.split_text("\nRound ").list()[1..].all(round => round.contains("\n12 ###"))
+    expect output.lines().all(line => line.size <= 80)
+  })
+}
+
+test "the prompt is shown before the game waits for a line" with scenarios {
+  with_game(() => {
+    game = start_command("--seed 7")
+    expect becomes_true(1s, () => game.stdout().count("Your move?") == 1)
+    game.type_text("d\n")
+    expect becomes_true(1s, () => game.stdout().count("Your move?") == 2)
+    game.close_input()
+    expect game.wait_for_exit(1m) == 0
   })
 }

@@ -1,0 +1,45 @@
+// The words that explain the game, and say what each bird has just done.
+import ./motion { top_sideways_speed, top_speed, waddling_speed }
+import ./race { Leg, Penguin }
+import ./rivals { Mischief }
+
+pub const help: Text = """
+  Race Pip (P), Bruno (B) and Mako (M) to the sea on the right. You are @.
+
+  On your belly you keep your velocity, up to {top_speed} downhill and {top_sideways_speed} sideways. Each
+  round, change it a little by typing a letter. The map shows where each lands.
+
+      q w e    The left column brakes, and the right one paddles faster.
+      a s d    The top row steers north, and the bottom row south.
+      z x c    Or type the change as two numbers: "1 -1" is the same as "e".
+
+  At a speed of {waddling_speed} or less you can waddle one step with full control: "waddle d".
+
+  A slide polishes the snow behind it. What you START a slide on matters:
+    .  fresh snow   full grip
+    -  slick snow   you glide 1 further, and can steer or change speed, not both
+    =  ice          you glide 2 further, and can't steer
+    *  drift        stops you dead
+    #  rock         stops you dead, and you miss a turn
+  """
+
+pub fn describe(penguin: Penguin, leg: Leg) -> Text {
+  name = penguin.title
+  verb = if leg.move is :waddle(_) { "waddled" } else { "slid" }
+  square = leg.outcome.pose.square
+  match leg.outcome.ending {
+    :clear if leg.outcome.path.size == 1 => "{name} stayed at {square}."
+    :clear => "{name} {verb} to {square}."
+    :in_drift => "{name} {verb} into a drift at {square}. Flump!"
+    :crashed => "{name} hit a rock and stopped at {square}. CRASH!"
+    :ashore => "{name} {verb} into the sea. Splash!"
+  }
+}
+
+pub table aside(mischief: Mischief) -> Str {
+  :harmless   => ""
+  :in_passing => " That polished a bend on your best line."
+  :on_purpose => " That was a detour, just to polish your bend!"
+}
+
+pub fn dazed(penguin: Penguin) -> Text { "{penguin.title} saw stars, and missed a turn." }
