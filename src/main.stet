@@ -7,6 +7,7 @@ import ./commands
 import ./commentary
 import ./motion { Move }
 import ./race { Penguin, Race }
+import ./results
 import ./rivals
 import ./terrain
 import ./view
@@ -78,10 +79,12 @@ fn main() -> u8 {
   Console.print("BELLY RACE TO SHORE, on slope {seed}\n")
   Console.print(commentary.help)
 
-  var race = Race.new(terrain.generate(seed)), input = io.stdin()
+  course = terrain.generate(seed)
+  var race = Race.new(course), input = io.stdin()
   while not race.is_over() {
     play_round(edit race, edit input) catch e { return io.report(1, "belly-race: {e}") }
   }
 
+  print_lines(results.report(race, course))
   0
 }

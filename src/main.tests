@@ -35,6 +35,7 @@ test "the player keeps their speed from turn to turn" with scenarios {
       "You slid to 4,7.",
       "You slid to 6,7.",
       "You sat down to watch the others finish.",
+      "You took this path (o passed, O ended a move, X crashed):",
     ]
   })
 }
@@ -76,5 +77,17 @@ test "the prompt is shown before the game waits for a line" with scenarios {
     expect becomes_true(1s, () => game.stdout().count("Your move?") == 2)
     game.close_input()
     expect game.wait_for_exit(1m) == 0
+  })
+}
+
+test "a player who keeps typing letters gets a race that repeats exactly" (
+  seed: Int,
+  letters: List<commands.Letter>,
+) with scenarios {
+  input = letters.map(letter => "{letter.name}\n").join("")
+  with_game(() => {
+    game = run_command("--seed {seed}", input: input)
+    expect game.exit_code == 0 and game.stdout.contains("\nFinishing order\n  1. ")
+    expect run_command("--seed {seed}", input: input) == game
   })
 }
