@@ -31,15 +31,15 @@ pub fn describe(penguin: Penguin, leg: Leg) -> Text {
     :clear if leg.outcome.path.size == 1 => "{name} stayed at {square}."
     :clear => "{name} {verb} to {square}."
     :in_drift => "{name} {verb} into a drift at {square}. Flump!"
-    :crashed => "{name} hit a rock and stopped at {square}. CRASH!"
+    :crashed => "{name} hit a rock beside {square}. CRASH!"
     :ashore => "{name} {verb} into the sea. Splash!"
   }
 }
 
 pub table aside(mischief: Mischief) -> Str {
   :harmless   => ""
-  :in_passing => " That polished a bend on your best line."
-  :on_purpose => " That was a detour, just to polish your bend!"
+  :in_passing => " That polished a bend on your line."
+  :on_purpose => " A detour, just to polish your bend!"
 }
 
 pub fn dazed(penguin: Penguin) -> Text { "{penguin.title} saw stars, and missed a turn." }

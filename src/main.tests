@@ -53,7 +53,7 @@ test "help, nonsense and refused moves don't cost a turn" with scenarios {
 test "a crash costs the next turn" with scenarios {
   with_game(() => {
     expect player_story("x\nx\ns\n")[1..4] == [
-      "You hit a rock and stopped at 0,9. CRASH!",
+      "You hit a rock beside 0,9. CRASH!",
       "You saw stars, and missed a turn.",
       "You stayed at 0,9.",
     ]
