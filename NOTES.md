@@ -13,3 +13,15 @@
 5. Polished snow is faster than fresh snow, and harder to steer on.
 6. Nobody gets stuck: the shore can be reached from everywhere, and the rivals reach it.
 7. The same seed and the same moves give the same race.
+
+## Other rules that a player would notice
+- The top speed is 5 downhill and 3 sideways. Glide is on top of that, lasts for one slide, and carries even a bird with no speed.
+- Nobody slides uphill. A waddle can go any way, leaves the bird at rest, and is refused if a rock is in the way.
+- The rivals start 2 to 6 squares ahead. Each round, Pip, Bruno and Mako move, then the course is printed, and then the player moves.
+- A slide polishes each square that it leaves by one grade: drift, fresh, slick, ice. It spares a square where it hops over another bird, but not one that it was sharing.
+- The top, bottom and left edges of the slope count as rock.
+- "then CRASH" in the menu goes by the snow as it lies now.
+- A finishing time is when the bird crosses the water's edge, in hundredths of a round, rounded down. Equal times share a place.
+- Help, a refused move and a line that isn't understood cost no turn. Capitals and extra spaces are ignored.
+- After `quit` or the end of input, the rivals race on, and the player is listed as not finishing.
+- The exit code is 0 after a race, 1 if input can't be read, and 2 for a wrong option.
