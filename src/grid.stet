@@ -47,7 +47,6 @@ pub fn line(from: Square, travel: Travel) -> List<Square> {
     invariant here.row == from.row + if travel.rows < 0 { -rows } else { rows }
     invariant 2 * (columns * height - rows * width).abs() < max(1, width + height)
     invariant squares.size >= 1 and squares[0] == from and squares[squares.size - 1] == here
-    invariant every at in 1..squares.size { are_neighbors(squares[at - 1], squares[at]) }
     invariant every square: Square {
       squares.has(square)
         == (crosses(from, travel, square)

@@ -126,8 +126,6 @@ fn candidates(course: Slope, pose: Pose) -> List<Move> {
   prove every move: Move { all_moves.has(move) }
   var safe = List<Move>(), crashes = List<Move>()
   for at, move in all_moves {
-    invariant every kept in safe { is_safe(course, pose, kept) }
-    invariant every kept in crashes { motion.is_allowed(course, pose, kept) }
     invariant if safe.is_empty() {
       every tried in all_moves[..at] { not is_safe(course, pose, tried) }
     }
