@@ -1,5 +1,4 @@
 // The state of a race. Only this module can change it.
-import arrays
 import ./grid { Square }
 import ./motion { Move, Outcome, Pose }
 import ./slope { Slope }
@@ -23,14 +22,15 @@ pub data Bird { pose: Pose, status: Status = :racing, legs: List<Leg> = [] }
 
 pub fn Bird.is_on_course(self) -> Bool { @status is :racing | :dazed }
 
-pub type Race { pub readonly course: Slope, pub readonly round: Int, birds: [Bird; 4] }
+pub type Race { pub readonly course: Slope, pub readonly round: Int, birds: List<Bird> }
+  where birds.size == Penguin.all.size
 
 pub fn Race.new(course: Slope) -> Race {
-  Race.starting_at(course, arrays.map(Penguin.all, penguin => Pose { square: penguin.start }))
+  Race.starting_at(course, Penguin.all.map(penguin => Pose { square: penguin.start }))
 }
 
-pub fn Race.starting_at(course: Slope, poses: [Pose; 4]) -> Race {
-  Race { course, round: 1, birds: arrays.map(poses, pose => Bird { pose }) }
+pub fn Race.starting_at(course: Slope, poses: [Pose]) -> Race {
+  Race { course, round: 1, birds: poses.map(pose => Bird { pose }) }
 }
 
 pub fn Race.bird(self, penguin: Penguin) -> read Bird { @birds[Int(penguin)] }
