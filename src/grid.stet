@@ -30,6 +30,14 @@ pub spec fn are_neighbors(a: Square, b: Square) -> Bool {
   a != b and (a.column - b.column).abs() <= 1 and (a.row - b.row).abs() <= 1
 }
 
+// A straight line never turns back, so it meets `a` before `b` if `b` is at least as far from its
+// start in both directions.
+pub spec fn comes_before(from: Square, a: Square, b: Square) -> Bool {
+  a != b
+    and (a.column - from.column).abs() <= (b.column - from.column).abs()
+    and (a.row - from.row).abs() <= (b.row - from.row).abs()
+}
+
 // Returns the squares on a straight line in the order that it meets them, including both ends.
 pub fn line(from: Square, travel: Travel) -> List<Square> {
   claim result.size >= 1 and result[0] == from
@@ -37,6 +45,9 @@ pub fn line(from: Square, travel: Travel) -> List<Square> {
   claim result[result.size - 1].row == from.row + travel.rows
   claim every at in 1..result.size { are_neighbors(result[at - 1], result[at]) }
   claim every square: Square { result.has(square) == crosses(from, travel, square) }
+  claim every later in 0..result.size {
+    every earlier in 0..later { comes_before(from, result[earlier], result[later]) }
+  }
 
   width = travel.columns.abs()
   height = travel.rows.abs()
@@ -52,6 +63,10 @@ pub fn line(from: Square, travel: Travel) -> List<Square> {
         == (crosses(from, travel, square)
           and (square.column - from.column).abs() <= columns
           and (square.row - from.row).abs() <= rows)
+    }
+
+    invariant every later in 0..squares.size {
+      every earlier in 0..later { comes_before(from, squares[earlier], squares[later]) }
     }
 
     // The line leaves a square by the edge that it reaches first, or by the corner in a tie. Both
