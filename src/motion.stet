@@ -33,6 +33,55 @@ pub type Ending = clear | in_drift | crashed | ashore
 // `path` has every square that the bird was on, from where it began to where it stopped.
 pub data Outcome { path: List<Square>, pose: Pose, ending: Ending }
 
+// The spec functions below give the rules as a player is told them. They repeat the numbers on
+// purpose, so that a slip in a constant or in the table of grounds is caught.
+pub spec fn is_within_limits(downhill: Int, sideways: Int) -> Bool {
+  0 <= downhill <= 5 and -3 <= sideways <= 3
+}
+
+pub spec fn is_slow(velocity: Velocity) -> Bool {
+  velocity.downhill <= 1 and -1 <= velocity.sideways <= 1
+}
+
+spec fn glide_on(ground: Ground) -> Int {
+  if ground == :ice { 2 } else if ground == :slick { 1 } else { 0 }
+}
+
+pub spec fn is_offset(from: Square, to: Square, columns: Int, rows: Int) -> Bool {
+  to.column == from.column + columns and to.row == from.row + rows
+}
+
+spec fn keeps_the_rules(course: Slope, pose: Pose, move: Move) -> Bool {
+  ground = course.at(pose.square)
+  velocity = pose.velocity
+  match move {
+    :slide(nudge) => is_within_limits(
+      velocity.downhill + nudge.downhill,
+      velocity.sideways + nudge.sideways,
+    )
+      and not (ground == :ice and nudge.sideways != 0)
+      and not (ground == :slick and nudge.sideways != 0 and nudge.downhill != 0)
+    :waddle(step) => is_slow(velocity) and every to: Square {
+      if is_offset(pose.square, to, step.downhill, step.sideways) { course.at(to) != :rock }
+    }
+  }
+}
+
+// Whether these are the columns and rows that a move covers if nothing is in its way.
+pub spec fn is_full_distance(
+  ground: Ground,
+  velocity: Velocity,
+  move: Move,
+  columns: Int,
+  rows: Int,
+) -> Bool {
+  match move {
+    :slide(nudge) => columns == velocity.downhill + nudge.downhill + glide_on(ground)
+      and rows == velocity.sideways + nudge.sideways
+    :waddle(step) => columns == step.downhill and rows == step.sideways
+  }
+}
+
 fn has_grip(ground: Ground, nudge: Nudge) -> Bool {
   match ground {
     :ice => nudge.sideways == 0
@@ -51,6 +100,8 @@ pub fn Pose.can_stand(self) -> Bool {
 
 // Returns why the move can't be made, or none if it can. A slide that crashes is allowed.
 pub fn refusal(course: Slope, pose: Pose, move: Move) -> Refusal? {
+  claim (result is none) == keeps_the_rules(course, pose, move)
+
   match move {
     :slide(nudge) => {
       velocity = pose.velocity.plus(nudge)
@@ -71,12 +122,15 @@ pub fn refusal(course: Slope, pose: Pose, move: Move) -> Refusal? {
 }
 
 pub fn is_allowed(course: Slope, pose: Pose, move: Move) -> Bool {
+  claim result == keeps_the_rules(course, pose, move)
+
   refusal(course, pose, move) is none
 }
 
 // Returns how far the move goes if nothing is in its way.
 pub fn travel(course: Slope, pose: Pose, move: Move) -> Travel {
   require is_allowed(course, pose, move)
+  claim is_full_distance(course.at(pose.square), pose.velocity, move, result.columns, result.rows)
 
   match move {
     :slide(nudge) => {
@@ -120,6 +174,24 @@ pub fn outcome(course: Slope, pose: Pose, move: Move) -> Outcome {
     :crashed => whole_line.get(result.path.size) is some(next) and course.at(next) == :rock
   }
 
+  // A drift or the sea stops it exactly when it moves into one, even at the very end of its line.
+  spec entered = if result.path.size > 1 { course.at(result.pose.square) } else { Ground.fresh }
+  claim (result.ending == :in_drift) == (entered == :drift)
+  claim (result.ending == :ashore) == (entered == :sea)
+
+  // It goes the full distance unless something stops it, and nothing cuts a waddle short.
+  claim if result.ending == :clear or move is :waddle(_) {
+    is_full_distance(
+      course.at(pose.square),
+      pose.velocity,
+      move,
+      result.pose.square.column - pose.square.column,
+      result.pose.square.row - pose.square.row,
+    )
+  }
+
+  claim if move is :waddle(_) { result.ending != :crashed }
+
   // A slide keeps its velocity, apart from the nudge, unless something stops it.
   claim if move is :slide(nudge) and result.ending == :clear {
     result.pose.velocity.downhill == pose.velocity.downhill + nudge.downhill
@@ -155,4 +227,48 @@ pub proof fn polish_is_faster_and_harder_to_steer(ground: Ground) {
 
   spec lost = Nudge { downhill: if ground == :fresh { 1 } else { 0 }, sideways: 1 }
   prove has_grip(ground, lost) and not has_grip(polished(ground), lost)
+}
+
+// The same for real moves, by a bird at any speed, where the snow under it has been polished once.
+pub proof fn a_slide_from_polish_is_faster_and_harder_to_steer(
+  rough: Slope,
+  smooth: Slope,
+  pose: Pose,
+) {
+  require rough.at(pose.square) is :fresh | :slick
+  require smooth.at(pose.square) == polished(rough.at(pose.square))
+  require is_within_limits(pose.velocity.downhill, pose.velocity.sideways)
+
+  claim every nudge: Nudge {
+    if is_allowed(smooth, pose, :slide(nudge)) { is_allowed(rough, pose, :slide(nudge)) }
+  }
+
+  claim any nudge: Nudge {
+    nudge.sideways != 0
+      and is_allowed(rough, pose, :slide(nudge))
+      and not is_allowed(smooth, pose, :slide(nudge))
+  }
+
+  claim every nudge: Nudge {
+    if is_allowed(smooth, pose, :slide(nudge))
+        and outcome(rough, pose, :slide(nudge)) returns slow
+        and slow.ending == :clear
+        and outcome(smooth, pose, :slide(nudge)) returns fast
+        and fast.ending == :clear {
+      is_offset(slow.pose.square, fast.pose.square, 1, 0)
+    }
+  }
+
+  spec lost = Nudge {
+    downhill: if rough.at(pose.square) == :slick {
+      0
+    } else if pose.velocity.downhill > 0 {
+      -1
+    } else {
+      1
+    },
+    sideways: if pose.velocity.sideways > 0 { -1 } else { 1 },
+  }
+
+  prove is_allowed(rough, pose, :slide(lost)) and not is_allowed(smooth, pose, :slide(lost))
 }
