@@ -38,6 +38,12 @@ pub spec fn comes_before(from: Square, a: Square, b: Square) -> Bool {
     and (a.row - from.row).abs() <= (b.row - from.row).abs()
 }
 
+pub spec fn has_no_repeats(path: [Square]) -> Bool {
+  every later in 0..path.size {
+    every earlier in 0..later { path[earlier] != path[later] }
+  }
+}
+
 // Returns the squares on a straight line in the order that it meets them, including both ends.
 pub fn line(from: Square, travel: Travel) -> List<Square> {
   claim result.size >= 1 and result[0] == from

@@ -162,6 +162,7 @@ pub fn outcome(course: Slope, pose: Pose, move: Move) -> Outcome {
   // The bird goes along its line without leaving a square out, and never onto a rock.
   spec whole_line = grid.line(pose.square, travel(course, pose, move))
   claim 1 <= result.path.size <= whole_line.size and result.path == whole_line[..result.path.size]
+  claim result.path[0] == pose.square and grid.has_no_repeats(result.path)
   claim result.pose.square == result.path[result.path.size - 1]
   claim every at in 1..result.path.size { course.at(result.path[at]) != :rock }
 

@@ -1,7 +1,7 @@
 // The state of a race. Only this module can change it.
 import ./grid { Square }
 import ./motion { Move, Outcome, Pose }
-import ./slope { Slope }
+import ./slope { Slope, polished }
 
 // The birds move in this order, so the player sees the rivals' polish before choosing a move.
 // The rivals start ahead, since a bird can only polish the snow for those behind it.
@@ -37,10 +37,35 @@ pub fn Race.bird(self, penguin: Penguin) -> read Bird { @birds[Int(penguin)] }
 
 pub fn Race.is_over(self) -> Bool { not @birds.any(bird => bird.is_on_course()) }
 
+// Whether this move leaves the square by sliding, without hopping over a bird there.
+spec fn Race.is_polished_by(self, move: Move, outcome: Outcome, square: Square) -> Bool {
+  move is :slide(_)
+    and outcome.path.has(square)
+    and square != outcome.pose.square
+    and (square == outcome.path[0] or every bird in @birds { bird.pose.square != square })
+}
+
+// Whether the round, and every bird but this one, is just as it was.
+pub spec fn Race.keeps_others(self, before: Race, penguin: Penguin) -> Bool {
+  @round == before.round and every other: Penguin {
+    if other != penguin { @bird(other) == before.bird(other) }
+  }
+}
+
 // Returns the slope as this move would leave it. A slide polishes each square that it leaves, apart
 // from one where it hops over another bird. It does polish a square that it was sharing, or else
 // the bird behind could copy its every move for a dead heat.
 pub fn Race.course_after(self, move: Move, outcome: Outcome) -> Slope {
+  proved require outcome.path.size >= 1 and grid.has_no_repeats(outcome.path)
+  claim every square: Square {
+    result.at(square)
+      == if @is_polished_by(move, outcome, square) {
+        polished(@course.at(square))
+      } else {
+        @course.at(square)
+      }
+  }
+
   var course = @course
   if move is :slide(_) {
     start = outcome.path[0]
@@ -63,7 +88,25 @@ pub fn Race.play(edit self, penguin: Penguin, move: Move) -> Leg {
   require motion.is_allowed(@course, @bird(penguin).pose, move)
 
   claim result.outcome == motion.outcome(old @course, (old self).bird(penguin).pose, move)
+  claim result.move == move and result.round == @round
   claim @bird(penguin).pose == result.outcome.pose
+  claim @bird(penguin).legs == (old self).bird(penguin).legs + [result]
+  claim @keeps_others(old self, penguin)
+  claim match result.outcome.ending {
+    :clear | :in_drift => @bird(penguin).status == :racing
+    :crashed => @bird(penguin).status == :dazed
+    :ashore => @bird(penguin).status is :finished(_)
+  }
+
+  // Each square that it polishes goes up by exactly one grade, and the rest stay as they were.
+  claim every square: Square {
+    @course.at(square)
+      == if (old self).is_polished_by(move, result.outcome, square) {
+        polished((old @course).at(square))
+      } else {
+        (old @course).at(square)
+      }
+  }
 
   // Snow changes only where this bird has just slid, and no rock comes or goes.
   claim every square: Square {
@@ -97,20 +140,22 @@ pub fn Race.play(edit self, penguin: Penguin, move: Move) -> Leg {
 // A bird that has crashed spends its next turn on this.
 pub fn Race.recover(edit self, penguin: Penguin) {
   require @bird(penguin).status == :dazed
-  claim @course == old @course
+  claim @course == old @course and @keeps_others(old self, penguin)
+  claim @bird(penguin) == Bird { ..(old self).bird(penguin), status: :racing }
 
   @birds[Int(penguin)].status = :racing
 }
 
 pub fn Race.retire(edit self, penguin: Penguin) {
   require @bird(penguin).is_on_course()
-  claim @course == old @course
+  claim @course == old @course and @keeps_others(old self, penguin)
+  claim @bird(penguin) == Bird { ..(old self).bird(penguin), status: :retired }
 
   @birds[Int(penguin)].status = :retired
 }
 
 pub fn Race.end_round(edit self) {
-  claim @course == old @course
+  claim @course == old @course and @birds == old @birds and @round == old @round + 1
 
   @round += 1
 }

@@ -23,6 +23,14 @@ pub table polished(ground: Ground) -> Ground {
   :sea           => :sea
 }
 
+// Polish raises snow by one grade, as far as ice, and does nothing to rock or the sea.
+const grades = [Ground.drift, :fresh, :slick, :ice]
+claim every grade in 0..3 { polished(grades[grade]) == grades[grade + 1] }
+
+claim every ground: Ground {
+  (polished(ground) == ground) == (ground is :ice | :rock | :sea)
+}
+
 pub data Slope { columns: [[Ground; width]; length] }
 
 pub fn Slope.filled(ground: Ground) -> Slope { Slope { columns: [[ground; width]; length] } }
@@ -41,8 +49,27 @@ pub fn Slope.polish(edit self, path: [Square], spared: [Square]) {
   }
 
   claim every square: Square { (@at(square) == :rock) == ((old self).at(square) == :rock) }
+  claim if grid.has_no_repeats(path) {
+    every square: Square {
+      if path.has(square) and not spared.has(square) {
+        @at(square) == polished((old self).at(square))
+      }
+    }
+  }
 
-  for square in path {
+  for done, square in path {
+    invariant every other: Square {
+      if not path[..done].has(other) or spared.has(other) { @at(other) == (old self).at(other) }
+    }
+
+    invariant if grid.has_no_repeats(path) {
+      every other: Square {
+        if path[..done].has(other) and not spared.has(other) {
+          @at(other) == polished((old self).at(other))
+        }
+      }
+    }
+
     if spared.has(square) or @at(square) is :rock | :sea { continue }
     @columns[square.column][square.row] = polished(@at(square))
   }
