@@ -42,6 +42,24 @@ pub fn Slope.at(self, square: Square) -> Ground {
   @columns[square.column][square.row]
 }
 
+pub spec fn Slope.is_open(self, column: Int, row: Int) -> Bool {
+  column >= 0 and 0 <= row < width and (column >= length or @columns[column][row] != :rock)
+}
+
+pub spec fn Slope.has_step_downhill(self, column: Int, row: Int) -> Bool {
+  @is_open(column + 1, row - 1) or @is_open(column + 1, row) or @is_open(column + 1, row + 1)
+}
+
+// Whether there's a step downhill from every open square, and no sea before the shore.
+pub spec fn Slope.is_passable(self) -> Bool {
+  every column in 0..length {
+    every row in 0..width {
+      @columns[column][row] != :sea
+        and (not @is_open(column, row) or @has_step_downhill(column, row))
+    }
+  }
+}
+
 // Polishes each square of a slide's path, apart from those that are spared.
 pub fn Slope.polish(edit self, path: [Square], spared: [Square]) {
   claim every square: Square {
