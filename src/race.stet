@@ -24,18 +24,42 @@ pub fn Bird.is_on_course(self) -> Bool { @status is :racing | :dazed }
 
 pub type Race { pub readonly course: Slope, pub readonly round: Int, birds: List<Bird> }
   where birds.size == Penguin.all.size
+  claim every bird in @birds { is_sound(@course, bird) }
+
+pub spec fn is_on_snow(course: Slope, square: Square) -> Bool {
+  course.at(square) is :fresh | :slick | :ice | :drift
+}
+
+// No bird is ever inside a rock or over the speed limit, and it's in the sea once it has finished
+// and not before.
+pub spec fn is_sound(course: Slope, bird: Bird) -> Bool {
+  motion.is_within_limits(bird.pose.velocity.downhill, bird.pose.velocity.sideways)
+    and course.at(bird.pose.square) != :rock
+    and (course.at(bird.pose.square) == :sea) == (bird.status is :finished(_))
+}
 
 pub fn Race.new(course: Slope) -> Race {
+  proved require every penguin: Penguin { is_on_snow(course, penguin.start) }
+
   Race.starting_at(course, Penguin.all.map(penguin => Pose { square: penguin.start }))
 }
 
 pub fn Race.starting_at(course: Slope, poses: [Pose]) -> Race {
+  proved require every pose in poses {
+    is_on_snow(course, pose.square)
+      and motion.is_within_limits(pose.velocity.downhill, pose.velocity.sideways)
+  }
+
   Race { course, round: 1, birds: poses.map(pose => Bird { pose }) }
 }
 
 pub fn Race.bird(self, penguin: Penguin) -> read Bird { @birds[Int(penguin)] }
 
-pub fn Race.is_over(self) -> Bool { not @birds.any(bird => bird.is_on_course()) }
+pub fn Race.is_over(self) -> Bool {
+  claim result == every penguin: Penguin { @bird(penguin).status is :finished(_) | :retired }
+
+  not @birds.any(bird => bird.is_on_course())
+}
 
 // Whether this move leaves the square by sliding, without hopping over a bird there.
 spec fn Race.is_polished_by(self, move: Move, outcome: Outcome, square: Square) -> Bool {
@@ -96,6 +120,11 @@ pub fn Race.play(edit self, penguin: Penguin, move: Move) -> Leg {
     :clear | :in_drift => @bird(penguin).status == :racing
     :crashed => @bird(penguin).status == :dazed
     :ashore => @bird(penguin).status is :finished(_)
+  }
+
+  // A finishing time falls in the round that's being played, so an earlier round always wins.
+  claim if (old @course).is_passable() and @bird(penguin).status is :finished(time) {
+    100 * (@round - 1) <= time < 100 * @round
   }
 
   // Each square that it polishes goes up by exactly one grade, and the rest stay as they were.

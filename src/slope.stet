@@ -37,6 +37,12 @@ pub fn Slope.filled(ground: Ground) -> Slope { Slope { columns: [[ground; width]
 
 // The sea lies beyond the last column, and rock beyond the other three edges.
 pub fn Slope.at(self, square: Square) -> Ground {
+  claim (result != :rock) == @is_open(square.column, square.row)
+  claim if result != :rock and square.column >= length { result == :sea }
+  claim if 0 <= square.column < length and 0 <= square.row < width {
+    result == @columns[square.column][square.row]
+  }
+
   if square.column < 0 or square.row < 0 or square.row >= width { return :rock }
   if square.column >= length { return :sea }
   @columns[square.column][square.row]
