@@ -18,6 +18,7 @@
 - The top speed is 5 downhill and 3 sideways. Glide is on top of that, lasts for one slide, and carries even a bird with no speed.
 - Nobody slides uphill. A waddle can go any way, leaves the bird at rest, and is refused if a rock is in the way.
 - The rivals start 2 to 6 squares ahead. Each round, Pip, Bruno and Mako move, then the course is printed, and then the player moves.
+- A rival may wait or sidestep, but once three of its moves in a race have gained no ground, it goes downhill whenever it safely can.
 - A slide polishes each square that it leaves by one grade: drift, fresh, slick, ice. It spares a square where it hops over another bird, but not one that it was sharing.
 - The top, bottom and left edges of the slope count as rock.
 - "then CRASH" in the menu goes by the snow as it lies now.

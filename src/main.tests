@@ -1,5 +1,11 @@
 // These tests run the real main on a simulated machine.
+import random
+import system { FakeDisk, FakeStdin }
 import server/scenarios { becomes_true, run_command, start_command }
+import ./helpers { pose_at }
+import ./grid { Square }
+import ./motion { Pose }
+import ./slope { Slope }
 
 fn with_game(scene: fn()) { scenarios.run(main, autostart: false, scene) }
 
@@ -90,4 +96,49 @@ test "a player who keeps typing letters gets a race that repeats exactly" (
     expect game.exit_code == 0 and game.stdout.contains("\nFinishing order\n  1. ")
     expect run_command("--seed {seed}", input: input) == game
   })
+}
+
+// Plays the game's own rounds from these poses. There's no input, so the player quits at once.
+fn expect_rivals_to_finish(course: Slope, poses: [Pose]) {
+  with Stdin = FakeStdin.new([]), Fs, Disk, FileInfo, FileControl = FakeDisk.new() {
+    var race = Race.starting_at(course, poses), input = io.stdin()
+    while not race.is_over() {
+      expect race.round <= slope.length + 10  // That's time enough to waddle all the way.
+      play_round(edit race, edit input)
+    }
+
+    expect [Penguin.pip, :bruno, :mako].all(rival => race.bird(rival).status is :finished(_))
+  }
+}
+
+test "a rival doesn't wait forever behind a player who quit on its only way down" {
+  (seed, pip, you) = each(
+    (2, pose_at(43, 11), pose_at(44, 10)),
+    (37, pose_at(41, 11), pose_at(42, 10)),
+    (274, pose_at(62, 3), pose_at(63, 4)),
+  )
+  course = terrain.generate(seed)
+  by_the_sea = pose_at(71, course.columns[71].find(:fresh) else panic("the valley has an end"))
+  expect_rivals_to_finish(course, [pip, by_the_sea, by_the_sea, you])
+}
+
+test "the rivals finish from any places and speeds, however the snow is polished" (seed: Int) {
+  set_time_limit(120s)
+  var course = terrain.generate(seed), rng = random.new(seed), snow = List<Square>()
+  for column in 0..slope.length {
+    for row in 0..slope.width {
+      if course.columns[column][row] != :rock { snow.push(Square { column, row }) }
+    }
+  }
+
+  for _ in 0..rng.below(5) { course.polish(rng.sample(snow, snow.size / 2), []) }
+
+  // The birds start close together, so that they get in each other's way.
+  first = rng.below(snow.size - 20)
+  poses = Penguin.all.map(_ => {
+    square = snow[first + rng.below(21)]
+    pose_at(square.column, square.row, rng.between(0, 5), rng.between(-3, 3))
+  })
+
+  expect_rivals_to_finish(course, poses)
 }

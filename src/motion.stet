@@ -33,6 +33,8 @@ pub type Ending = clear | in_drift | crashed | ashore
 // `path` has every square that the bird was on, from where it began to where it stopped.
 pub data Outcome { path: List<Square>, pose: Pose, ending: Ending }
 
+pub fn Outcome.gains_on(self, start: Pose) -> Bool { @pose.square.column > start.square.column }
+
 // The spec functions below give the rules as a player is told them. They repeat the numbers on
 // purpose, so that a slip in a constant or in the table of grounds is caught.
 pub spec fn is_within_limits(downhill: Int, sideways: Int) -> Bool {

@@ -18,7 +18,8 @@ pub type Status = racing | dazed | finished(time: Int) | retired
 // One move that a bird has made.
 pub data Leg { round: Int, move: Move, outcome: Outcome }
 
-pub data Bird { pose: Pose, status: Status = :racing, legs: List<Leg> = [] }
+// `stalls` counts the moves that have taken it no further downhill.
+pub data Bird { pose: Pose, status: Status = :racing, legs: List<Leg> = [], stalls: Int = 0 }
 
 pub fn Bird.is_on_course(self) -> Bool { @status is :racing | :dazed }
 
@@ -157,6 +158,7 @@ pub fn Race.play(edit self, penguin: Penguin, move: Move) -> Leg {
   edit bird = @birds[Int(penguin)]
   bird.pose = outcome.pose
   bird.legs.push(leg)
+  if not outcome.gains_on(start) { bird.stalls += 1 }
   bird.status = match outcome.ending {
     :clear | :in_drift => :racing
     :crashed => :dazed

@@ -31,6 +31,10 @@ const crash_penalty = 12
 const crowding_penalty = 3
 const shore_bonus = 8
 
+// A plan can put off a costly move by waiting, and the next plan would do the same, forever. So
+// after this many stalls in a race, a rival goes downhill whenever it safely can.
+const patience = 3
+
 const all_moves = list_moves()
 
 // Beyond its first move, a plan only waddles downhill, which keeps the search small.
@@ -141,6 +145,14 @@ fn candidates(course: Slope, pose: Pose) -> List<Move> {
   if safe.is_empty() { crashes } else { safe }
 }
 
+// Returns those of the moves that go further downhill, or if there are none, all of them.
+fn press_on(course: Slope, pose: Pose, moves: [Move]) -> List<Move> {
+  claim every move in result { moves.has(move) }
+
+  gaining = moves.filter(move => motion.outcome(course, pose, move).gains_on(pose))
+  if gaining.is_empty() { copy moves } else { gaining }
+}
+
 fn weigh(race: Race, penguin: Penguin, style: Style, move: Move, player_line: [Move]) -> Option {
   outcome = motion.outcome(race.course, race.bird(penguin).pose, move)
   var score = score_from(race.course, outcome, style.foresight)
@@ -177,5 +189,8 @@ pub fn choose(race: Race, penguin: Penguin, style: Style) -> Choice {
     if is_safe(race.course, pose, move) { is_safe(race.course, pose, result.move) }
   }
 
-  pick(race, penguin, style, candidates(race.course, race.bird(penguin).pose))
+  bird = race.bird(penguin)
+  var moves = candidates(race.course, bird.pose)
+  if bird.stalls >= patience { moves = press_on(race.course, bird.pose, moves) }
+  pick(race, penguin, style, moves)
 }
