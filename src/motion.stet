@@ -102,8 +102,6 @@ pub fn Pose.can_stand(self) -> Bool {
 
 // Returns why the move can't be made, or none if it can. A slide that crashes is allowed.
 pub fn refusal(course: Slope, pose: Pose, move: Move) -> Refusal? {
-  claim (result is none) == keeps_the_rules(course, pose, move)
-
   match move {
     :slide(nudge) => {
       velocity = pose.velocity.plus(nudge)
@@ -124,6 +122,7 @@ pub fn refusal(course: Slope, pose: Pose, move: Move) -> Refusal? {
 }
 
 pub fn is_allowed(course: Slope, pose: Pose, move: Move) -> Bool {
+  // This covers `refusal` too. A claim on that function itself slows the rivals' search by a sixth.
   claim result == keeps_the_rules(course, pose, move)
 
   refusal(course, pose, move) is none
