@@ -6,7 +6,7 @@ import io
 import ./commands
 import ./commentary
 import ./motion { Move }
-import ./race { Penguin, Race }
+import ./race { Bird, Penguin, Race }
 import ./results
 import ./rivals
 import ./terrain
@@ -21,6 +21,19 @@ data Options {
 }
 
 Options is cli.Cli { seed as "--seed N" }
+
+// This is only what the proof needs. A rival usually takes about 18 rounds.
+const last_round = 1250
+
+// Whatever the player does, every rival reaches the sea. So after that round, the game goes on only
+// while the player is still racing.
+claim before play_round(race, _) {
+  if race.round >= last_round {
+    race.bird(:you).is_on_course() and every rival: Penguin {
+      if rival != :you { race.bird(rival).status is :finished(_) }
+    }
+  }
+}
 
 fn print_lines(lines: [Text]) {
   for line in lines { Console.print(line) }
@@ -48,6 +61,13 @@ fn ask_for_move(race: Race, edit input: io.Reader) -> Move? {
 }
 
 fn take_turn(edit race: Race, penguin: Penguin, edit input: io.Reader) {
+  proved require race.course.is_passable() and race.bird(penguin).is_on_course()
+  claim race.course.is_passable() and race.keeps_others(old race, penguin)
+  claim if penguin != :you {
+    race.bird(penguin).status != :retired
+      and rivals.turns_left(race.bird(penguin)) < rivals.turns_left((old race).bird(penguin))
+  }
+
   if race.bird(penguin).status == :dazed {
     race.recover(penguin)
     Console.print(commentary.dazed(penguin))
@@ -63,9 +83,32 @@ fn take_turn(edit race: Race, penguin: Penguin, edit input: io.Reader) {
   }
 }
 
+spec fn is_on_time(rival: Bird, round: Int) -> Bool {
+  rival.status is :finished(_)
+    or (rival.is_on_course() and round + rivals.turns_left(rival) <= last_round)
+}
+
+spec fn are_rivals_on_time(race: Race, round: Int) -> Bool {
+  every rival: Penguin {
+    if rival != :you { is_on_time(race.bird(rival), round) }
+  }
+}
+
 fn play_round(edit race: Race, edit input: io.Reader) {
+  proved require race.course.is_passable() and are_rivals_on_time(race, race.round)
+  claim if succeeds {
+    race.course.is_passable() and are_rivals_on_time(race, race.round)
+  }
+
   Console.print("\nRound {race.round}")
-  for penguin in Penguin.all {
+  for done, penguin in Penguin.all {
+    invariant race.course.is_passable() and race.round == (old race).round
+    invariant every rival: Penguin {
+      if rival != :you {
+        is_on_time(race.bird(rival), if Int(rival) < done { race.round + 1 } else { race.round })
+      }
+    }
+
     if penguin == :you { print_lines(view.course(race)) }
     if race.bird(penguin).is_on_course() { take_turn(edit race, penguin, edit input) }
   }
@@ -82,6 +125,8 @@ fn main() -> u8 {
   course = terrain.generate(seed)
   var race = Race.new(course), input = io.stdin()
   while not race.is_over() {
+    invariant race.course.is_passable() and are_rivals_on_time(race, race.round)
+
     play_round(edit race, edit input) catch e { return io.report(1, "belly-race: {e}") }
   }
 

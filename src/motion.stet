@@ -193,6 +193,7 @@ pub fn outcome(course: Slope, pose: Pose, move: Move) -> Outcome {
   }
 
   claim if move is :waddle(_) { result.ending != :crashed }
+  claim if move is :slide(_) { result.pose.square.column >= pose.square.column }
 
   // A slide keeps its velocity, apart from the nudge, unless something stops it.
   claim if move is :slide(nudge) and result.ending == :clear {

@@ -41,6 +41,10 @@ pub spec fn is_sound(course: Slope, bird: Bird) -> Bool {
 
 pub fn Race.new(course: Slope) -> Race {
   proved require every penguin: Penguin { is_on_snow(course, penguin.start) }
+  claim result.course == course and result.round == 1
+  claim every penguin: Penguin {
+    result.bird(penguin).status == :racing and result.bird(penguin).stalls == 0
+  }
 
   Race.starting_at(course, Penguin.all.map(penguin => Pose { square: penguin.start }))
 }
@@ -82,6 +86,7 @@ pub spec fn Race.keeps_others(self, before: Race, penguin: Penguin) -> Bool {
 // the bird behind could copy its every move for a dead heat.
 pub fn Race.course_after(self, move: Move, outcome: Outcome) -> Slope {
   proved require outcome.path.size >= 1 and grid.has_no_repeats(outcome.path)
+  claim if @course.is_passable() { result.is_passable() }
   claim every square: Square {
     result.at(square)
       == if @is_polished_by(move, outcome, square) {
@@ -116,7 +121,11 @@ pub fn Race.play(edit self, penguin: Penguin, move: Move) -> Leg {
   claim result.move == move and result.round == @round
   claim @bird(penguin).pose == result.outcome.pose
   claim @bird(penguin).legs == (old self).bird(penguin).legs + [result]
+  claim @bird(penguin).stalls
+    == (old self).bird(penguin).stalls
+      + if result.outcome.gains_on((old self).bird(penguin).pose) { 0 } else { 1 }
   claim @keeps_others(old self, penguin)
+  claim if (old @course).is_passable() { @course.is_passable() }
   claim match result.outcome.ending {
     :clear | :in_drift => @bird(penguin).status == :racing
     :crashed => @bird(penguin).status == :dazed

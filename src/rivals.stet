@@ -3,7 +3,7 @@
 // A plan's score is the sum of the columns that it has reached after each of its moves, so ground
 // that's gained sooner counts for more.
 import ./motion { Move, Nudge, Outcome, Pose }
-import ./race { Penguin, Race }
+import ./race { Bird, Penguin, Race }
 import ./slope { Slope }
 
 // A bird plans `foresight` moves ahead, and will give up as much as `spite` points of its score to
@@ -121,6 +121,14 @@ spec fn is_safe(course: Slope, pose: Pose, move: Move) -> Bool {
 // Returns the moves that don't crash, or if there are none, all those that are allowed.
 fn candidates(course: Slope, pose: Pose) -> List<Move> {
   claim every move in result { motion.is_allowed(course, pose, move) }
+  claim every move: Move {
+    if is_safe(course, pose, move) { result.has(move) }
+  }
+
+  claim every move: Move {
+    if motion.is_allowed(course, pose, move) { motion.outcome(course, pose, move) returns _ }
+  }
+
   claim every other: Move {
     if is_safe(course, pose, other) {
       every move in result { is_safe(course, pose, move) }
@@ -130,6 +138,14 @@ fn candidates(course: Slope, pose: Pose) -> List<Move> {
   prove every move: Move { all_moves.has(move) }
   var safe = List<Move>(), crashes = List<Move>()
   for at, move in all_moves {
+    invariant every tried in all_moves[..at] {
+      if is_safe(course, pose, tried) { safe.has(tried) }
+    }
+
+    invariant every tried in all_moves[..at] {
+      if motion.is_allowed(course, pose, tried) { motion.outcome(course, pose, tried) returns _ }
+    }
+
     invariant if safe.is_empty() {
       every tried in all_moves[..at] { not is_safe(course, pose, tried) }
     }
@@ -147,9 +163,30 @@ fn candidates(course: Slope, pose: Pose) -> List<Move> {
 
 // Returns those of the moves that go further downhill, or if there are none, all of them.
 fn press_on(course: Slope, pose: Pose, moves: [Move]) -> List<Move> {
-  claim every move in result { moves.has(move) }
+  proved require every move in moves {
+    motion.is_allowed(course, pose, move) and motion.outcome(course, pose, move) returns _
+  }
 
-  gaining = moves.filter(move => motion.outcome(course, pose, move).gains_on(pose))
+  claim every move in result { moves.has(move) }
+  claim every other in moves {
+    if motion.outcome(course, pose, other).gains_on(pose) {
+      every move in result { motion.outcome(course, pose, move).gains_on(pose) }
+    }
+  }
+
+  var gaining = List<Move>()
+  for at, move in moves {
+    invariant every kept in gaining {
+      moves.has(kept) and motion.outcome(course, pose, kept).gains_on(pose)
+    }
+
+    invariant if gaining.is_empty() {
+      every tried in moves[..at] { not motion.outcome(course, pose, tried).gains_on(pose) }
+    }
+
+    if motion.outcome(course, pose, move).gains_on(pose) { gaining.push(move) }
+  }
+
   if gaining.is_empty() { copy moves } else { gaining }
 }
 
@@ -180,6 +217,10 @@ fn pick(race: Race, penguin: Penguin, style: Style, moves: [Move]) -> Choice {
   Choice { move: chosen.move, mischief: if fastest.sends_wide { :in_passing } else { :on_purpose } }
 }
 
+spec fn must_press_on(bird: Bird) -> Bool {
+  bird.status == :racing and bird.stalls >= patience and motion.is_slow(bird.pose.velocity)
+}
+
 pub fn choose(race: Race, penguin: Penguin, style: Style) -> Choice {
   spec pose = race.bird(penguin).pose
   claim motion.is_allowed(race.course, pose, result.move)
@@ -189,8 +230,48 @@ pub fn choose(race: Race, penguin: Penguin, style: Style) -> Choice {
     if is_safe(race.course, pose, move) { is_safe(race.course, pose, result.move) }
   }
 
+  // One that's out of patience, and slow enough to waddle, never fails to go downhill.
+  claim if race.course.is_passable() and must_press_on(race.bird(penguin)) {
+    motion.outcome(race.course, pose, result.move).gains_on(pose)
+  }
+
   bird = race.bird(penguin)
   var moves = candidates(race.course, bird.pose)
+
+  spec (column, row) = (pose.square.column, pose.square.row)
+  spec step = Move.waddle(Nudge {
+    downhill: 1,
+    sideways: if race.course.is_open(column + 1, row) {
+      0
+    } else if race.course.is_open(column + 1, row - 1) {
+      -1
+    } else {
+      1
+    },
+  })
+
+  prove if race.course.is_passable() and must_press_on(race.bird(penguin)) {
+    is_safe(race.course, pose, step) and motion.outcome(race.course, pose, step).gains_on(pose)
+  }
+
   if bird.stalls >= patience { moves = press_on(race.course, bird.pose, moves) }
   pick(race, penguin, style, moves)
+}
+
+// The most turns that a rival can still need, which each of its turns brings down. A turn gains a
+// column, or uses up patience, or else brings the bird nearer to being able to waddle: if it's too
+// fast for that and gains nothing, it's sliding sideways toward an edge.
+pub spec fn turns_left(bird: Bird) -> Int {
+  if bird.status is :finished(_) { return 0 }
+
+  Pose { square, velocity } = bird.pose
+  rows_to_edge = if velocity.sideways > 0 { slope.width - 1 - square.row } else { square.row }
+  to_slow_down = if motion.is_slow(velocity) { 0 } else { 2 + rows_to_edge }
+  to_recover = if bird.status == :dazed { 1 } else { 0 }
+
+  // A stall counts double, since it may be a waddle uphill. No bird needs 16 turns to get on its
+  // feet.
+  16 * (slope.length - square.column + 2 * max(0, patience - bird.stalls))
+    + to_slow_down
+    + to_recover
 }

@@ -73,6 +73,7 @@ pub fn Slope.polish(edit self, path: [Square], spared: [Square]) {
   }
 
   claim every square: Square { (@at(square) == :rock) == ((old self).at(square) == :rock) }
+  claim if (old self).is_passable() { @is_passable() }
   claim if grid.has_no_repeats(path) {
     every square: Square {
       if path.has(square) and not spared.has(square) {
@@ -82,6 +83,7 @@ pub fn Slope.polish(edit self, path: [Square], spared: [Square]) {
   }
 
   for done, square in path {
+    invariant if (old self).is_passable() { @is_passable() }
     invariant every other: Square {
       if not path[..done].has(other) or spared.has(other) { @at(other) == (old self).at(other) }
     }
