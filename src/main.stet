@@ -35,6 +35,18 @@ claim before play_round(race, _) {
   }
 }
 
+// Every move that's played is allowed, and a rival's is safe if any is.
+claim before Race.play(race, penguin, move) {
+  pose = race.bird(penguin).pose
+  race.bird(penguin).status == :racing
+    and motion.is_allowed(race.course, pose, move)
+    and every other: Move {
+      if penguin != :you and rivals.is_safe(race.course, pose, other) {
+        rivals.is_safe(race.course, pose, move)
+      }
+    }
+}
+
 fn print_lines(lines: [Text]) {
   for line in lines { Console.print(line) }
 }

@@ -27,6 +27,9 @@ pub type Race { pub readonly course: Slope, pub readonly round: Int, birds: List
   where birds.size == Penguin.all.size
   claim every bird in @birds { is_sound(@course, bird) }
 
+  // Only a move changes the snow.
+  claim every method except [play] { @course == old @course }
+
 pub spec fn is_on_snow(course: Slope, square: Square) -> Bool {
   course.at(square) is :fresh | :slick | :ice | :drift
 }

@@ -55,7 +55,9 @@ fn list_moves() -> List<Move> {
 
 // Returns the score of the best plan of this many moves.
 fn best_score(course: Slope, pose: Pose, moves: Int) -> Int {
-  if moves == 0 { return 0 }
+  decreases max(0, 2 * moves + 1)
+
+  if moves <= 0 { return 0 }
 
   var best = Int.min_value()
   for move in later_moves {
@@ -68,6 +70,8 @@ fn best_score(course: Slope, pose: Pose, moves: Int) -> Int {
 
 // The same, for the plans whose first move has this outcome.
 fn score_from(course: Slope, first: Outcome, moves: Int) -> Int {
+  decreases max(1, 2 * moves)
+
   column = first.pose.square.column
   match first.ending {
     :ashore => (column + shore_bonus) * moves
@@ -114,12 +118,16 @@ fn goes_wide(course: Slope, start: Pose, line: [Move]) -> Bool {
   false
 }
 
-spec fn is_safe(course: Slope, pose: Pose, move: Move) -> Bool {
+pub spec fn is_safe(course: Slope, pose: Pose, move: Move) -> Bool {
   motion.is_allowed(course, pose, move) and motion.outcome(course, pose, move).ending != :crashed
 }
 
 // Returns the moves that don't crash, or if there are none, all those that are allowed.
 fn candidates(course: Slope, pose: Pose) -> List<Move> {
+  claim if motion.is_within_limits(pose.velocity.downhill, pose.velocity.sideways) {
+    not result.is_empty()
+  }
+
   claim every move in result { motion.is_allowed(course, pose, move) }
   claim every move: Move {
     if is_safe(course, pose, move) { result.has(move) }
@@ -146,6 +154,10 @@ fn candidates(course: Slope, pose: Pose) -> List<Move> {
       if motion.is_allowed(course, pose, tried) { motion.outcome(course, pose, tried) returns _ }
     }
 
+    invariant if safe.is_empty() and crashes.is_empty() {
+      every tried in all_moves[..at] { not motion.is_allowed(course, pose, tried) }
+    }
+
     invariant if safe.is_empty() {
       every tried in all_moves[..at] { not is_safe(course, pose, tried) }
     }
@@ -158,6 +170,12 @@ fn candidates(course: Slope, pose: Pose) -> List<Move> {
     }
   }
 
+  // A bird can always coast.
+  spec coast = Move.slide(Nudge { downhill: 0, sideways: 0 })
+  prove if motion.is_within_limits(pose.velocity.downhill, pose.velocity.sideways) {
+    motion.is_allowed(course, pose, coast)
+  }
+
   if safe.is_empty() { crashes } else { safe }
 }
 
@@ -167,6 +185,7 @@ fn press_on(course: Slope, pose: Pose, moves: [Move]) -> List<Move> {
     motion.is_allowed(course, pose, move) and motion.outcome(course, pose, move) returns _
   }
 
+  claim result.is_empty() == moves.is_empty()
   claim every move in result { moves.has(move) }
   claim every other in moves {
     if motion.outcome(course, pose, other).gains_on(pose) {
@@ -206,6 +225,7 @@ fn weigh(race: Race, penguin: Penguin, style: Style, move: Move, player_line: [M
 }
 
 fn pick(race: Race, penguin: Penguin, style: Style, moves: [Move]) -> Choice {
+  proved require not moves.is_empty()
   claim moves.has(result.move)
 
   player_line = expected_line(race)
@@ -223,6 +243,7 @@ spec fn must_press_on(bird: Bird) -> Bool {
 
 pub fn choose(race: Race, penguin: Penguin, style: Style) -> Choice {
   spec pose = race.bird(penguin).pose
+  claim terminates
   claim motion.is_allowed(race.course, pose, result.move)
 
   // A rival never chooses an immediate crash when a safe move exists.
