@@ -1,0 +1,106 @@
+"""A plain version of the rules in README.md and NOTES.md, for races.py to referee by.
+
+A square is (column, row), a velocity or a nudge is (downhill, sideways), and a move is
+("slide", nudge) or ("waddle", nudge).
+"""
+from functools import lru_cache
+from typing import NamedTuple
+
+LENGTH, WIDTH = 72, 13
+STARTS = {"Pip": (4, 3), "Bruno": (6, 5), "Mako": (2, 9), "You": (0, 7)}
+NUDGES = dict(zip("qweasdzxc", [(dx, dy) for dy in (-1, 0, 1) for dx in (-1, 0, 1)]))
+MOVES = [(kind, nudge) for kind in ("slide", "waddle") for nudge in NUDGES.values()]
+GLIDE = {"-": 1, "=": 2}
+POLISHED = {"*": ".", ".": "-", "-": "=", "=": "="}
+
+
+class Leg(NamedTuple):
+    kind: str
+    path: tuple
+    ending: str  # clear, drift, crash or sea
+    velocity: tuple
+    columns: int  # how far downhill it was aimed
+
+
+class Bird(NamedTuple):
+    square: tuple
+    velocity: tuple = (0, 0)
+    status: str = "racing"  # or dazed, finished or retired
+    time: int = None
+    legs: tuple = ()
+
+    def can_stand(self):
+        return max(map(abs, self.velocity)) <= 1
+
+
+def plus(a, b):
+    return a[0] + b[0], a[1] + b[1]
+
+
+def ground_at(snow, square):
+    x, y = square
+    if x < 0 or not 0 <= y < WIDTH:
+        return "#"
+    return "~" if x >= LENGTH else snow[y][x]
+
+
+@lru_cache(maxsize=None)
+def offsets_along(dx, dy):
+    """Samples a line finely, at points that never fall on a square's edge."""
+    times = [(2 * step + 1) / 512 for step in range(256)]
+    return list(dict.fromkeys((round(dx * t), round(dy * t)) for t in times))
+
+
+def attempt(snow, bird, move):
+    """Returns the leg that the move makes, or None if it isn't allowed."""
+    kind, nudge = move
+    under = ground_at(snow, bird.square)
+    if kind == "waddle":
+        if not bird.can_stand() or ground_at(snow, plus(bird.square, nudge)) == "#":
+            return None
+        velocity, travel = (0, 0), nudge
+    else:
+        velocity = plus(bird.velocity, nudge)
+        slips = under == "=" and nudge[1] or under == "-" and all(nudge)
+        if slips or not 0 <= velocity[0] <= 5 or abs(velocity[1]) > 3:
+            return None
+        travel = plus(velocity, (GLIDE.get(under, 0), 0))
+
+    path = (bird.square,)
+    for offset in offsets_along(*travel)[1:]:
+        square = plus(bird.square, offset)
+        ending = {"#": "crash", "*": "drift", "~": "sea"}.get(ground_at(snow, square))
+        if ending != "crash":
+            path += (square,)
+        if ending:
+            return Leg(kind, path, ending, (0, 0), travel[0])
+    return Leg(kind, path, "clear", velocity, travel[0])
+
+
+def allowed_legs(snow, bird):
+    return [leg for move in MOVES if (leg := attempt(snow, bird, move))]
+
+
+class Race(NamedTuple):
+    snow: tuple  # a string for each row
+    birds: dict
+
+    def change(self, name, **fields):
+        return Race(self.snow, {**self.birds, name: self.birds[name]._replace(**fields)})
+
+    def play(self, name, leg, round_number):
+        rows, bird = [list(row) for row in self.snow], self.birds[name]
+        hopped = {other.square for other in self.birds.values()} - {bird.square}
+        for x, y in leg.path[:-1]:
+            if leg.kind == "slide" and (x, y) not in hopped:
+                rows[y][x] = POLISHED[rows[y][x]]
+
+        status, time = {"crash": "dazed", "sea": "finished"}.get(leg.ending, "racing"), None
+        if status == "finished":
+            to_edge = LENGTH - 0.5 - bird.square[0]
+            time = 100 * (round_number - 1) + int(100 * to_edge) // leg.columns
+
+        return Race(tuple(map("".join, rows)), self.birds).change(
+            name, square=leg.path[-1], velocity=leg.velocity, status=status, time=time,
+            legs=bird.legs + (leg,),
+        )
