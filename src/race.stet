@@ -116,7 +116,7 @@ fn finishing_time(round: Int, from: Square, speed: Int) -> Int {
   100 * (round - 1) + hundredths_to_edge / speed
 }
 
-pub fn Race.play(edit self, penguin: Penguin, move: Move) -> Leg {
+pub fn Race.play(edit self, penguin: Penguin, move: Move) -> Leg uses nothing {
   require @bird(penguin).status == :racing
   require motion.is_allowed(@course, @bird(penguin).pose, move)
 

@@ -241,7 +241,7 @@ spec fn must_press_on(bird: Bird) -> Bool {
   bird.status == :racing and bird.stalls >= patience and motion.is_slow(bird.pose.velocity)
 }
 
-pub fn choose(race: Race, penguin: Penguin, style: Style) -> Choice {
+pub fn choose(race: Race, penguin: Penguin, style: Style) -> Choice uses nothing {
   spec pose = race.bird(penguin).pose
   claim terminates
   claim motion.is_allowed(race.course, pose, result.move)

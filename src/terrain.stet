@@ -18,7 +18,7 @@ spec fn has_clear_start(course: Slope) -> Bool {
   }
 }
 
-pub fn generate(seed: Int) -> Slope {
+pub fn generate(seed: Int) -> Slope uses nothing {
   claim result.is_passable() and has_clear_start(result)
 
   var rng = random.new(seed)
