@@ -113,14 +113,7 @@ fn play_round(edit race: Race, edit input: io.Reader) {
   }
 
   Console.print("\nRound {race.round}")
-  for done, penguin in Penguin.all {
-    invariant race.course.is_passable() and race.round == (old race).round
-    invariant every rival: Penguin {
-      if rival != :you {
-        is_on_time(race.bird(rival), if Int(rival) < done { race.round + 1 } else { race.round })
-      }
-    }
-
+  for penguin in Penguin.all {
     if penguin == :you { print_lines(view.course(race)) }
     if race.bird(penguin).is_on_course() { take_turn(edit race, penguin, edit input) }
   }

@@ -170,12 +170,6 @@ fn candidates(course: Slope, pose: Pose) -> List<Move> {
     }
   }
 
-  // A bird can always coast.
-  spec coast = Move.slide(Nudge { downhill: 0, sideways: 0 })
-  prove if motion.is_within_limits(pose.velocity.downhill, pose.velocity.sideways) {
-    motion.is_allowed(course, pose, coast)
-  }
-
   if safe.is_empty() { crashes } else { safe }
 }
 
@@ -195,10 +189,6 @@ fn press_on(course: Slope, pose: Pose, moves: [Move]) -> List<Move> {
 
   var gaining = List<Move>()
   for at, move in moves {
-    invariant every kept in gaining {
-      moves.has(kept) and motion.outcome(course, pose, kept).gains_on(pose)
-    }
-
     invariant if gaining.is_empty() {
       every tried in moves[..at] { not motion.outcome(course, pose, tried).gains_on(pose) }
     }

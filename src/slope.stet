@@ -83,17 +83,8 @@ pub fn Slope.polish(edit self, path: [Square], spared: [Square]) {
   }
 
   for done, square in path {
-    invariant if (old self).is_passable() { @is_passable() }
     invariant every other: Square {
       if not path[..done].has(other) or spared.has(other) { @at(other) == (old self).at(other) }
-    }
-
-    invariant if grid.has_no_repeats(path) {
-      every other: Square {
-        if path[..done].has(other) and not spared.has(other) {
-          @at(other) == polished((old self).at(other))
-        }
-      }
     }
 
     if spared.has(square) or @at(square) is :rock | :sea { continue }

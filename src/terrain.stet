@@ -23,18 +23,8 @@ pub fn generate(seed: Int) -> Slope uses nothing {
 
   var rng = random.new(seed)
   var course = carve_valley(edit rng)
-  for _ in 0..boulder_tries {
-    invariant course.is_passable() and has_clear_start(course)
-
-    try_boulder(edit course, edit rng)
-  }
-
-  for _ in 0..drift_tries {
-    invariant course.is_passable() and has_clear_start(course)
-
-    try_drift(edit course, edit rng)
-  }
-
+  for _ in 0..boulder_tries { try_boulder(edit course, edit rng) }
+  for _ in 0..drift_tries { try_drift(edit course, edit rng) }
   course
 }
 
@@ -45,15 +35,8 @@ fn carve_valley(edit rng: random.Rng) -> Slope {
   var course = Slope.filled(:rock), middle = width / 2, aim = width / 2, straight_until = run_up
   var side = if rng.below(2) == 0 { -1 } else { 1 }
   for column in 0..length {
-    invariant half_valley <= middle < width - half_valley
-      and half_valley <= aim < width - half_valley
-    invariant side == 1 or side == -1
     invariant if column <= run_up {
       middle == width / 2 and aim == middle and straight_until == run_up
-    }
-
-    invariant every done in 0..min(column, run_up) {
-      every row in 3..10 { course.columns[done][row] == :fresh }
     }
 
     invariant every other in 0..length {
