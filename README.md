@@ -28,16 +28,21 @@ Type a letter, or the change of velocity as two numbers, such as `1 -1` for `e`.
 Pip plans three moves ahead, and Mako four. Bruno plans three, and will go furthest out of his way to polish your next bend. The race ends with a map of everyone's path, and the finishing order.
 
 ## What's proved
-- A slide meets every square that its straight line passes through, in order, up to where it stops. It never enters a rock or passes a drift, and it stops early only for a rock, a drift or the sea.
-- A move changes the snow only if it's a slide, and only on that slide's path. No rock comes or goes. Missing a turn, quitting and ending a round change no snow.
-- A rival chooses a move that's allowed, and never an immediate crash when some allowed move is safe.
-- A slide that nothing stops keeps its velocity, apart from the change that was asked for.
-- Each grade of polish has more glide than the one before, and fewer ways to steer.
+- **Moves.** A slide is allowed exactly when the ground gives the grip for it, and it stays within the speed limits and doesn't go uphill. A waddle is allowed exactly when the bird is slow and no rock is there.
+- **Distance.** A slide that nothing stops keeps its velocity, apart from the change that was asked for, and goes exactly that far, plus the glide of the square that it starts on. Any other move leaves the bird at rest. A waddle goes exactly the one step that was asked for.
+- **Paths.** A slide meets every square that its straight line passes through, once each and in order, up to where it stops. It stops in the first drift or sea, or just short of the first rock, and for nothing else. No bird is ever inside a rock.
+- **Snow.** A slide polishes each square that it leaves by exactly one grade, up to ice, apart from one where it hops over another bird. Nothing else that's done to a race changes the snow, and no rock comes or goes.
+- **Polish.** From fresh or slick snow that's been polished once more, the same slide goes one square further, if nothing stops either. The bird loses a way to steer, and gains none.
+- **Other birds.** A move, a missed turn or quitting leaves the other birds just as they were. A crash leaves the bird dazed, and a finishing time falls in the round in which it reached the sea.
+- **Rivals don't crash by choice.** Every move that the game plays is allowed, and a rival's is never an immediate crash when some allowed move is safe.
+- **Nobody gets stuck.** On every seed's slope, there's a step downhill from every open square. Whatever the player does, each rival reaches the sea, so the game ends after `quit`. The proved limit is a loose one, 1,250 rounds.
+
+The proofs stop at the race's state, and don't cover what's typed or printed. They're about a game that doesn't panic: indexes and overflow are checked at run time, where the compiler can't rule them out.
 
 ## What's only tested
-- Which moves are allowed, how far a slide goes for its velocity and glide, and that it does polish the snow.
-- There's a step downhill from every open square, the rivals reach the shore, and they plan ahead and set traps.
-- The same seed and moves give the same race.
-- Reading commands, taking turns, finishing times and all that's printed. test/races.py plays the built program, and referees it from its output.
+- The rivals finish about as soon as a waddler would, or sooner, even from odd places and speeds on polished snow. They plan ahead, and set traps.
+- No two rocks touch only by their corners.
+- The same seed and moves give the same race. The compiler does check that making a slope, choosing a rival's move and playing a move can't use the clock or the machine's random numbers.
+- Reading commands, the reason given for a refusal, the order of turns, that a dazed bird misses just one, exact finishing times, places, and all that's printed.
 
-That a move is allowed, and that its bird is fit to race, is checked at run time whenever one is played.
+test/races.py plays 200 races against the built program, and quits partway through about half of them. It referees each move, chart, menu, path and time against test/rules.py, which is a plain version of the rules. It doesn't judge a rival's remark about polishing your bend.
