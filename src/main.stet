@@ -35,6 +35,13 @@ claim before play_round(race, _) {
   }
 }
 
+// Nor does it end early: the results wait for every rival, and for a player who is still racing.
+claim before results.report(race, _) {
+  race.bird(:you).status is :finished(_) | :retired and every rival: Penguin {
+    if rival != :you { race.bird(rival).status is :finished(_) }
+  }
+}
+
 // Every move that's played is allowed, and a rival's is safe if any is.
 claim before Race.play(race, penguin, move) {
   pose = race.bird(penguin).pose
@@ -111,6 +118,10 @@ fn play_round(edit race: Race, edit input: io.Reader) {
   claim if succeeds {
     race.course.is_passable() and are_rivals_on_time(race, race.round)
   }
+
+  // A limit on the round's number only ends the game if every round counts, and quitting is final.
+  claim if succeeds { race.round == (old race).round + 1 }
+  claim if not (old race).bird(:you).is_on_course() { race.bird(:you) == (old race).bird(:you) }
 
   Console.print("\nRound {race.round}")
   for penguin in Penguin.all {
