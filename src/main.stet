@@ -36,7 +36,7 @@ claim before play_round(race, _) {
 }
 
 // Nor does it end early: the results wait for every rival, and for a player who is still racing.
-claim before results.report(race, _) {
+claim before results.report(race) {
   race.bird(:you).status is :finished(_) | :retired and every rival: Penguin {
     if rival != :you { race.bird(rival).status is :finished(_) }
   }
@@ -138,14 +138,13 @@ fn main() -> u8 {
   Console.print("BELLY RACE TO SHORE, on slope {seed}\n")
   Console.print(commentary.help)
 
-  course = terrain.generate(seed)
-  var race = Race.new(course), input = io.stdin()
+  var race = Race.new(terrain.generate(seed)), input = io.stdin()
   while not race.is_over() {
     invariant race.course.is_passable() and are_rivals_on_time(race, race.round)
 
     play_round(edit race, edit input) catch e { return io.report(1, "belly-race: {e}") }
   }
 
-  print_lines(results.report(race, course))
+  print_lines(results.report(race))
   0
 }

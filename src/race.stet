@@ -23,9 +23,26 @@ pub data Bird { pose: Pose, status: Status = :racing, legs: List<Leg> = [], stal
 
 pub fn Bird.is_on_course(self) -> Bool { @status is :racing | :dazed }
 
-pub type Race { pub readonly course: Slope, pub readonly round: Int, birds: List<Bird> }
-  where birds.size == Penguin.all.size
+spec fn Bird.has_slid_on(self, square: Square) -> Bool {
+  any leg in @legs { leg.move is :slide(_) and leg.outcome.path.has(square) }
+}
+
+pub type Race {
+  pub readonly starting_course: Slope,
+  pub readonly course: Slope,
+  pub readonly round: Int,
+  birds: List<Bird>,
+} where birds.size == Penguin.all.size
   claim every bird in @birds { is_sound(@course, bird) }
+
+  // The snow is as it was at the start, except where a bird has slid.
+  claim every square: Square {
+    if @course.at(square) != @starting_course.at(square) {
+      any bird in @birds { bird.has_slid_on(square) }
+    }
+  }
+
+  claim every method { @starting_course == old @starting_course }
 
   // Only a move changes the snow.
   claim every method except [play] { @course == old @course }
@@ -44,7 +61,7 @@ pub spec fn is_sound(course: Slope, bird: Bird) -> Bool {
 
 pub fn Race.new(course: Slope) -> Race {
   proved require every penguin: Penguin { is_on_snow(course, penguin.start) }
-  claim result.course == course and result.round == 1
+  claim result.starting_course == course and result.course == course and result.round == 1
   claim every penguin: Penguin {
     result.bird(penguin).status == :racing and result.bird(penguin).stalls == 0
   }
@@ -58,7 +75,7 @@ pub fn Race.starting_at(course: Slope, poses: [Pose]) -> Race {
       and motion.is_within_limits(pose.velocity.downhill, pose.velocity.sideways)
   }
 
-  Race { course, round: 1, birds: poses.map(pose => Bird { pose }) }
+  Race { starting_course: course, course, round: 1, birds: poses.map(pose => Bird { pose }) }
 }
 
 pub fn Race.bird(self, penguin: Penguin) -> read Bird { @birds[Int(penguin)] }

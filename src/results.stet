@@ -5,15 +5,15 @@ import ./slope { Slope }
 
 const stops_per_line = 5
 
-// `course` is the slope as it was before the race, since a path would be lost among the polish.
-pub fn report(race: Race, course: Slope) -> List<Text> {
+// Paths are drawn on the slope as it was before the race, since they'd be lost among the polish.
+pub fn report(race: Race) -> List<Text> {
   order = race.finishing_order()
   var lines = List<Text>()
   for penguin in order {
     legs = race.bird(penguin).legs
     lines.push("")
     lines.push("{penguin.title} took this path (o passed, O ended a move, X crashed):")
-    lines.append(draw_path(course, penguin, legs))
+    lines.append(draw_path(race.starting_course, penguin, legs))
     lines.append(list_stops(penguin, legs))
   }
 

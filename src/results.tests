@@ -24,7 +24,7 @@ test "the report has everyone's path, and ends with the finishing order" {
     race.end_round()
   }
 
-  lines = report(race, sketch([]))
+  lines = report(race)
   headings = lines.filter(line => line.contains("took this path"))
   expect headings.map(line => line.cut(' ').0) == ["Bruno", "Pip", "Mako", "You"]
   expect lines.last_items(5) == [
