@@ -15,6 +15,8 @@ Each round prints the course, with you as `@` and the sea on the right, and then
     hold   0   a: 8,5 then CRASH      s: CRASH               d: CRASH
     south +1   z: 8,6                 x: 9,6                 c: 10,6
 
+"then CRASH" means that no move would be safe on your next turn. The menu goes by the snow as it lies now, and the rivals move again before you do, so beware of landing on a rival's square.
+
 Type a letter, or the change of velocity as two numbers, such as `1 -1` for `e`. At a speed of 1 or less, `waddle d` takes exactly one step, whatever is underfoot. There are also `help` and `quit`.
 
 | Ground | | What it does |
@@ -31,11 +33,11 @@ Pip plans three moves ahead, and Mako four. Bruno plans three, and will go furth
 - **Moves.** A slide is allowed exactly when the ground gives the grip for it, and it stays within the speed limits and doesn't go uphill. A waddle is allowed exactly when the bird is slow and no rock is there.
 - **Distance.** A slide that nothing stops keeps its velocity, apart from the change that was asked for, and goes exactly that far, plus the glide of the square that it starts on. Any other move leaves the bird at rest. A waddle goes exactly the one step that was asked for.
 - **Paths.** A slide meets every square that its straight line passes through, once each and in order, up to where it stops. It stops in the first drift or sea, or just short of the first rock, and for nothing else. No bird is ever inside a rock.
-- **Snow.** A slide polishes each square that it leaves by exactly one grade, up to ice, apart from one where it hops over another bird. Nothing else that's done to a race changes the snow, and no rock comes or goes.
+- **Snow.** A slide polishes each square that it leaves by exactly one grade, up to ice, apart from one where it hops over another bird. Snow that no bird has slid on stays as it was at the start, and no move adds or removes a rock.
 - **Polish.** From fresh or slick snow that's been polished once more, the same slide goes one square further, if nothing stops either. The bird loses a way to steer, and gains none.
 - **Other birds.** A move, a missed turn or quitting leaves the other birds just as they were. A crash leaves the bird dazed, and a finishing time falls in the round in which it reached the sea.
 - **Rivals don't crash by choice.** Every move that the game plays is allowed, and a rival's is never an immediate crash when some allowed move is safe.
-- **Nobody gets stuck.** On every seed's slope, there's a step downhill from every open square. Whatever the player does, each rival reaches the sea, so the game ends after `quit`. The proved limit is a loose one, 1,250 rounds.
+- **Nobody gets stuck.** On every seed's slope, there's a step downhill from every open square. Whatever the player does, each rival reaches the sea, so the game ends after `quit`. The proved limit is a loose one, 1,250 rounds. The results never come while a bird is still racing.
 
 The proofs stop at the race's state, and don't cover what's typed or printed. They're about a game that doesn't panic: indexes and overflow are checked at run time, where the compiler can't rule them out.
 
