@@ -6,6 +6,7 @@
 - **Do birds collide?** Taken as no. They pass over each other and may share a square, so polish is a rival's only weapon.
 - **Should the menu warn that a slide ends on a rival's square?** Taken as no, since the chart shows the rival. It usually polishes that square before the player's next move, which can force a crash that the menu didn't foresee: on seed 3094, type `e`, `e`, `c` and `d`. The menu could mark such a square, or forecast it as polished.
 - **May a rival choose a move that leaves it only crashes on its next turn?** Taken as yes, since the spec rules out only an immediate crash. It does so when that plan scores best. Ruling it out would make the rivals more careful.
+- **Should the rivals steer clear of a player who has quit?** Taken as yes, as of any other bird, though that one will never polish its square. If it sits on their only way down, this can cost a rival three rounds. They could ignore it instead.
 
 ## Rules that must always hold
 1. A sliding penguin meets every square along its path, so it never skips through a rock.
