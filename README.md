@@ -15,7 +15,9 @@ Each round prints the course, with you as `@` and the sea on the right, and then
     hold   0   a: 8,5 then CRASH      s: CRASH               d: CRASH
     south +1   z: 8,6                 x: 9,6                 c: 10,6
 
-"then CRASH" means that no move would be safe on your next turn. The menu goes by the snow as it lies now, and the rivals move again before you do, so beware of landing on a rival's square.
+"then CRASH" means that no move would be safe on your next turn.
+
+A letter after the square, as in `d: 17,5 M ice`, means that you'd land on that rival, who moves again before you do. So the forecast takes the square as polished one grade for each rival on it, and the letter is that of the last to move. A dazed rival doesn't count, since it will still be there. The menu can't see further than that: a rival may wait or waddle instead, and polish elsewhere isn't foreseen.
 
 Type a letter, or the change of velocity as two numbers, such as `1 -1` for `e`. At a speed of 1 or less, `waddle d` takes exactly one step, whatever is underfoot. There are also `help` and `quit`.
 

@@ -66,6 +66,32 @@ test "a crash costs the next turn" with scenarios {
   })
 }
 
+// Types these letters, one to a line, and returns the round in which the game next asks for a move.
+fn round_after(seed: Int, letters: Str) -> List<Text> {
+  input = letters.words().map(letter => "{letter}\n").join("")
+  output = run_command("--seed {seed}", input: input).stdout
+  (played, _) = output.cut_text("You sat down")
+  round = played.split_text("\nRound ").last() else panic("a split has a part")
+  "Round {round}".lines().map(line => "{line}")
+}
+
+test "the menu shows a rival on the landing square, unless it's dazed or in a drift"
+    with scenarios {
+  (seed, letters, cell) = each(
+    (3094, "e e c", "d: 11,2 M then CRASH"),
+    (3094, "e e c", "x: 10,3 ice"),
+    (23, "e d c d", "d: 17,5 P slick"),
+    (203, "e d c d", "s: 17,5 M then CRASH"),
+    (98, "e d c x w d d s", "s: 38,6 M ice"),
+    (262, "e d c d x d e d d a d a", "a: 44,0"),
+    (145, "e d s c x", "x: 16,7 stop in drift"),
+  )
+  with_game(() => {
+    lines = round_after(seed, letters)
+    expect lines.any(line => line.split_text("  ").any(part => part.trim() == cell))
+  })
+}
+
 test "the rivals finish after the input ends, with the course printed each round" with scenarios {
   with_game(() => {
     output = run_command("--seed 7").stdout

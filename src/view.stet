@@ -1,6 +1,7 @@
 // What the player is shown before each move: the course, and where each slide would end.
 import ./chart { Chart }
 import ./commands { Letter }
+import ./grid { Square }
 import ./motion { Move, Pose }
 import ./race { Penguin, Race }
 import ./slope { Slope }
@@ -35,19 +36,47 @@ fn is_bound_to_crash(ground: Slope, pose: Pose) -> Bool {
   })
 }
 
+// Returns the rivals on this square who will move before the player's next turn, in that order.
+fn rivals_due_to_leave(race: Race, square: Square) -> List<Penguin> {
+  Penguin.all.filter(penguin => {
+    bird = race.bird(penguin)
+    penguin != :you and bird.status == :racing and bird.pose.square == square
+  })
+}
+
+// Returns the slope that the menu goes by for a slide that ends on this square. Each rival is
+// expected to slide off it, and so to polish it.
+fn expected_course(race: Race, landing: Square) -> Slope {
+  var expected = race.course
+  for _ in rivals_due_to_leave(race, landing) { expected.polish([landing], []) }
+  expected
+}
+
+// The forecast for a slide that nothing stops.
+fn landing_forecast(race: Race, landing: Pose) -> Text {
+  square = landing.square
+  mark = if rivals_due_to_leave(race, square).last() is some(rival) {
+    " {rival.symbol}"
+  } else {
+    ""
+  }
+
+  expected = expected_course(race, square)
+  if is_bound_to_crash(expected, landing) { return "{square}{mark} then CRASH" }
+  if expected.at(square) == :fresh { return "{square}{mark}" }
+  "{square}{mark} {expected.at(square).name}"
+}
+
 fn forecast(race: Race, move: Move) -> Text {
   pose = race.bird(:you).pose
   if motion.refusal(race.course, pose, move) is some(refusal) { return "({refusal.label})" }
 
   outcome = motion.outcome(race.course, pose, move)
-  square = outcome.pose.square
   match outcome.ending {
     :crashed => "CRASH"
     :ashore => "the sea!"
-    :in_drift => "{square} stop in drift"
-    :clear if is_bound_to_crash(race.course, outcome.pose) => "{square} then CRASH"
-    :clear if race.course.at(square) == :fresh => "{square}"
-    :clear => "{square} {race.course.at(square).name}"
+    :in_drift => "{outcome.pose.square} stop in drift"
+    :clear => landing_forecast(race, outcome.pose)
   }
 }
 

@@ -1,4 +1,4 @@
-import ./helpers { pose_at, race_on }
+import ./helpers { pose_at, race_on, sketch, slide }
 
 test "the chart shows the birds, and where each clear slide ends" {
   lines = course(race_on(["", "....#"], pose_at(0, 1, 3), pose_at(1, 0)))
@@ -25,6 +25,48 @@ test "the menu forecasts each slide" {
 test "the menu warns of a slide that leaves no safe move" {
   race = race_on([".....=....#"], pose_at(0, 0, 5))
   expect menu(race)[3].contains("s: 5,0 then CRASH")
+}
+
+test "a slide onto rivals names the last to move, and counts a grade of polish for each" {
+  (there, away) = (pose_at(2, 0), pose_at(0, 12))
+  (snow, rivals, cell) = each(
+    ("...", [there, away, away], "2,0 P slick"),
+    ("...", [away, there, away], "2,0 B slick"),
+    ("...", [there, there, away], "2,0 B ice"),
+    ("...", [there, there, there], "2,0 M ice"),
+    ("..-", [there, away, away], "2,0 P ice"),
+    ("..=", [away, away, there], "2,0 M ice"),
+  )
+  race = Race.starting_at(sketch([snow]), [rivals[0], rivals[1], rivals[2], pose_at(0, 0, 2)])
+  expect forecast(race, slide(0, 0)) == cell
+}
+
+test "a rival's polish on the landing square can bring a warning" {
+  rows = [".....-.....#"]
+  expect forecast(race_on(rows, pose_at(0, 0, 5)), slide(0, 0)) == "5,0 slick"
+  expect forecast(race_on(rows, pose_at(0, 0, 5), pose_at(5, 0)), slide(0, 0)) == "5,0 P then CRASH"
+}
+
+test "a dazed rival counts only once it has recovered" {
+  poses = [pose_at(2, 0), pose_at(0, 12), pose_at(2, 0, 0, -1), pose_at(0, 0, 2)]
+  var race = Race.starting_at(sketch([]), poses)
+  expect race.play(:mako, slide(0, 0)).outcome.ending == :crashed
+  expect forecast(race, slide(0, 0)) == "2,0 P slick"
+  race.recover(:mako)
+  expect forecast(race, slide(0, 0)) == "2,0 M ice"
+}
+
+test "a slide that something stops, or that hops over a rival, isn't marked" {
+  (snow, cell) = each(("..*", "2,0 stop in drift"), ("...#", "CRASH"), ("", "3,0"))
+  expect forecast(race_on([snow], pose_at(0, 0, 3), pose_at(2, 0)), slide(0, 0)) == cell
+}
+
+test "staying put is marked on a shared square, even in a drift" {
+  here = pose_at(0, 0)
+  expect forecast(race_on([], here), slide(0, 0)) == "0,0"
+  expect forecast(race_on([], here, here), slide(0, 0)) == "0,0 P slick"
+  expect forecast(race_on(["*"], here), slide(0, 0)) == "0,0 drift"
+  expect forecast(race_on(["*"], here, here), slide(0, 0)) == "0,0 P"
 }
 
 test "the prompt offers a waddle only to a slow bird" {

@@ -11,7 +11,8 @@ import subprocess
 import sys
 from collections import Counter, deque
 
-from rules import LENGTH, NUDGES, STARTS, WIDTH, Bird, Race, allowed_legs, attempt, ground_at
+from rules import LENGTH, NUDGES, POLISHED, STARTS, WIDTH, Bird, Race
+from rules import allowed_legs, attempt, ground_at
 
 SYMBOLS = {"Pip": "P", "Bruno": "B", "Mako": "M", "You": "@"}
 TITLES = {".": "fresh snow", "-": "slick snow (glide +1)", "=": "ice (glide +2)", "*": "a drift"}
@@ -57,16 +58,32 @@ def course_chart(race):
     return chart(race.snow, marks + [(race.birds[name].square, SYMBOLS[name]) for name in STARTS])
 
 
-def forecast(snow, leg):
+def rivals_on(race, square):
+    """Lists those that aren't dazed, in the order that they move."""
+    rivals = [name for name in STARTS if name != "You" and race.birds[name].status != "dazed"]
+    return [name for name in rivals if race.birds[name].square == square]
+
+
+def menu_snow(race, landing):
+    rows, (x, y) = [list(row) for row in race.snow], landing
+    for _ in rivals_on(race, landing):
+        rows[y][x] = POLISHED[rows[y][x]]
+    return rows
+
+
+def forecast(race, leg):
     if leg is None:
         return "refused"
     end = leg.path[-1]
     if leg.ending != "clear":
         stops = {"crash": "CRASH", "sea": "the sea!", "drift": f"{text(end)} stop in drift"}
         return stops[leg.ending]
+
+    snow, rivals = menu_snow(race, end), rivals_on(race, end)
+    place = f"{text(end)} {SYMBOLS[rivals[-1]]}" if rivals else text(end)
     if all(after.ending == "crash" for after in allowed_legs(snow, Bird(end, leg.velocity))):
-        return f"{text(end)} then CRASH"
-    return text(end) + {".": "", "-": " slick", "=": " ice", "*": " drift"}[ground_at(snow, end)]
+        return f"{place} then CRASH"
+    return place + {".": "", "-": " slick", "=": " ice", "*": " drift"}[ground_at(snow, end)]
 
 
 def menu(race):
@@ -75,7 +92,7 @@ def menu(race):
     bearing = f" and {abs(sideways)} {'south' if sideways > 0 else 'north'}" if sideways else ""
     under = TITLES[ground_at(race.snow, you.square)]
     heading = f"You are at {text(you.square)} on {under}, going {downhill} downhill{bearing}."
-    return heading, {key: forecast(race.snow, leg) for key, leg in slides(race).items()}
+    return heading, {key: forecast(race, leg) for key, leg in slides(race).items()}
 
 
 def path_report(name, legs, first_snow):
@@ -149,6 +166,7 @@ class Referee:
         cells = MENU_CELL.findall("  ".join(rows))
         forecasts = {key: "refused" if cell.startswith("(") else cell for key, cell in cells}
         self.expect((heading, forecasts), menu)
+        met["marked slide"] += sum(bool(re.search(r"\d [PBM]", cell)) for _, cell in cells)
         while True:
             assert self.lines.popleft().startswith("Your move?")
             command = self.typed.popleft()
@@ -229,4 +247,4 @@ for seed in range(int(sys.argv[1]) if len(sys.argv) > 1 else 100):
 
 print(met)
 endings = [(who, how) for who in ("rival", "player") for how in ("clear", "drift", "crash", "sea")]
-assert all(met[case] for case in endings + ["refusal", "retired", "racing"])
+assert all(met[case] for case in endings + ["refusal", "retired", "racing", "marked slide"])
