@@ -21,6 +21,10 @@ pub const help: Text = """
     =  ice          you glide 2 further, and can't steer
     *  drift        stops you dead
     #  rock         stops you dead, and you miss a turn
+
+  In the menu, "then CRASH" means that no move would be safe on your next turn.
+  A letter after the square, as in "17,5 M ice", is a rival that you'd land on.
+  It moves before you do, so the forecast counts on it polishing that square.
   """
 
 pub fn describe(penguin: Penguin, leg: Leg) -> Text {

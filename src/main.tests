@@ -56,6 +56,14 @@ test "help, nonsense and refused moves don't cost a turn" with scenarios {
   })
 }
 
+test "help explains the menu's warnings" with scenarios {
+  with_game(() => {
+    (_, asked) = run_command("--seed 7", input: "help\n").stdout.cut_text("Your move?")
+    help = asked else panic("the game asks for a move")
+    expect help.contains(`"then CRASH" means`) and help.contains("a rival that you'd land on")
+  })
+}
+
 test "a crash costs the next turn" with scenarios {
   with_game(() => {
     expect player_story("x\nx\ns\n")[1..4] == [
