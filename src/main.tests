@@ -100,6 +100,25 @@ test "the menu shows a rival on the landing square, unless it's dazed or in a dr
   })
 }
 
+test "a move that spoils the player's line is remarked on, as a detour if it was one"
+    with scenarios {
+  with_game(() => {
+    expect round_after(3094, "e e c")[..4] == [
+      "Round 4",
+      "Pip slid to 14,3. That polished a bend on your line.",
+      "Bruno slid to 16,4.",
+      "Mako slid to 11,2. A detour, just to polish your bend!",
+    ]
+  })
+}
+
+test "a move that doesn't spoil the player's line gets no remark" with scenarios {
+  with_game(() => {
+    expect round_after(3094, "")[..4]
+      == ["Round 1", "Pip slid to 5,3.", "Bruno slid to 7,4.", "Mako slid to 3,8."]
+  })
+}
+
 test "the rivals finish after the input ends, with the course printed each round" with scenarios {
   with_game(() => {
     output = run_command("--seed 7").stdout

@@ -66,6 +66,29 @@ test "a rival will leave its best line just to send the player wide" {
   expect traps > 0
 }
 
+test "a move is mischief when it spoils the player's line, and on purpose when spite chose it" {
+  set_time_limit(120s)
+  var seen = List<Mischief>()
+  for seed in 1..=6 {
+    watch_race(seed, (race, penguin, choice) => {
+      style = style_of(penguin) else return
+      var after = copy race
+      _ = after.play(penguin, choice.move)
+      if goes_wide(after.course, race.bird(:you).pose, expected_line(race)) {
+        best = choose(race, penguin, Style { ..style, spite: 0 }).move
+        expect choice.mischief == if choice.move == best { :in_passing } else { :on_purpose }
+        expect after.course != race.course
+      } else {
+        expect choice.mischief == :harmless
+      }
+
+      seen.push_unique(choice.mischief)
+    })
+  }
+
+  expect seen.size == Mischief.all.size
+}
+
 test "every bird reaches the shore, and crashes only when it has to" {
   set_time_limit(120s)
   watch_race(each(10..20), (race, penguin, choice) => {

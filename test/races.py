@@ -152,13 +152,18 @@ class Referee:
         met[status] += 1
 
     def rival_turn(self, name):
-        line, races = ASIDE.sub("", self.lines.popleft()), []
+        printed, races = self.lines.popleft(), []
+        line, remarked = ASIDE.subn("", printed)
         for race in self.races:
             # It may crash only if it has no safe move.
             legs = allowed_legs(race.snow, race.birds[name])
             legs = [leg for leg in legs if leg.ending != "crash"] or legs
-            races += [race.play(name, leg, self.round) for leg in legs if remark(name, leg) == line]
-        self.keep(races, line)
+            played = [race.play(name, leg, self.round) for leg in legs if remark(name, leg) == line]
+
+            # It's said to have polished a bend only if it polished some snow.
+            races += [after for after in played if not remarked or after.snow != race.snow]
+        self.keep(races, printed)
+        met["polished bend"] += remarked
         met["rival", races[0].birds[name].legs[-1].ending] += 1
 
     def player_turn(self):
@@ -247,4 +252,5 @@ for seed in range(int(sys.argv[1]) if len(sys.argv) > 1 else 100):
 
 print(met)
 endings = [(who, how) for who in ("rival", "player") for how in ("clear", "drift", "crash", "sea")]
-assert all(met[case] for case in endings + ["refusal", "retired", "racing", "marked slide"])
+others = ["refusal", "retired", "racing", "marked slide", "polished bend"]
+assert all(met[case] for case in endings + others)
