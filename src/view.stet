@@ -2,9 +2,9 @@
 import ./chart { Chart }
 import ./commands { Letter }
 import ./grid { Square }
-import ./motion { Move, Pose }
+import ./motion { Move, Nudge, Pose }
 import ./race { Penguin, Race }
-import ./slope { Slope }
+import ./slope { Ground, Slope, polished }
 
 const heading_width = 11
 const cell_width = 23
@@ -44,12 +44,60 @@ fn rivals_due_to_leave(race: Race, square: Square) -> List<Penguin> {
   })
 }
 
+spec fn is_racing_on(race: Race, rival: Penguin, square: Square) -> Bool {
+  race.bird(rival).status == :racing and race.bird(rival).pose.square == square
+}
+
+// The ground on a square once the first few rivals have moved, if those on it slide off.
+spec fn ground_after(race: Race, square: Square, rivals: Int) -> Ground {
+  start = race.course.at(square)
+  pip = if rivals >= 1 and is_racing_on(race, :pip, square) { polished(start) } else { start }
+  bruno = if rivals >= 2 and is_racing_on(race, :bruno, square) { polished(pip) } else { pip }
+  if rivals >= 3 and is_racing_on(race, :mako, square) { polished(bruno) } else { bruno }
+}
+
 // Returns the slope that the menu goes by for a slide that ends on this square. Each rival is
 // expected to slide off it, and so to polish it.
 fn expected_course(race: Race, landing: Square) -> Slope {
+  claim result.at(landing) == ground_after(race, landing, 3)
+  claim every other: Square {
+    if other != landing { result.at(other) == race.course.at(other) }
+  }
+
   var expected = race.course
   for _ in rivals_due_to_leave(race, landing) { expected.polish([landing], []) }
   expected
+}
+
+// This is never run. It plays any slide, and any replies up to the player's next turn, to prove
+// that if the rivals on the landing square all slide off it, it's left as the menu expected.
+pub fn lands_on_expected_ground(before: Race, nudge: Nudge, replies: [Move; 3]) -> Bool {
+  claim result
+
+  var race = before
+  landing = race.play(:you, :slide(nudge)).outcome
+  if landing.ending != :clear { return true }
+
+  square = landing.pose.square
+  race.end_round()
+  for at, rival in [Penguin.pip, :bruno, :mako] {
+    invariant race.course.at(square) == ground_after(before, square, at)
+    invariant race.bird(:you).pose.square == square
+    invariant every later: Penguin {
+      if at <= Int(later) < 3 { race.bird(later) == before.bird(later) }
+    }
+
+    if race.bird(rival).status == :dazed {
+      race.recover(rival)
+    } else if race.bird(rival).status == :racing {
+      was_there = race.bird(rival).pose.square == square
+      leg = race.play(rival, replies[at])
+      slid_off = leg.move is :slide(_) and leg.outcome.pose.square != square
+      if was_there and not slid_off { return true }
+    }
+  }
+
+  race.course.at(square) == expected_course(before, square).at(square)
 }
 
 // The forecast for a slide that nothing stops.
