@@ -80,13 +80,34 @@ fn score_from(course: Slope, first: Outcome, moves: Int) -> Int {
   }
 }
 
+// Whether a bird can make these moves in turn, and stay out of rocks and drifts.
+spec fn can_hold(course: Slope, pose: Pose, line: [Move]) -> Bool {
+  move = line.first() else return true
+  if motion.is_allowed(course, pose, move) returns is_allowed {
+    is_allowed
+      and if motion.outcome(course, pose, move) returns outcome {
+        match outcome.ending {
+          :crashed | :in_drift => false
+          :ashore => true
+          :clear => can_hold(course, outcome.pose, line[1..])
+        }
+      }
+  }
+}
+
 // Returns the moves that the player would be wise to make next, for as long as they run clear.
 fn expected_line(race: Race) -> List<Move> {
+  claim can_hold(race.course, race.bird(:you).pose, result)
+
   player = race.bird(:you)
   if not player.is_on_course() { return [] }
 
   var line = List<Move>(), pose = player.pose
   for moves_left in reverse 1..player_foresight + 1 {
+    invariant every rest: [Move] {
+      if can_hold(race.course, pose, rest) { can_hold(race.course, player.pose, line + rest) }
+    }
+
     moves = candidates(race.course, pose)
     best = moves.max_by(move => {
       score_from(race.course, motion.outcome(race.course, pose, move), moves_left)
@@ -94,6 +115,16 @@ fn expected_line(race: Race) -> List<Move> {
 
     outcome = motion.outcome(race.course, pose, best)
     if outcome.ending is :crashed | :in_drift { break }
+    prove every rest: [Move] {
+      if outcome.ending == :ashore or can_hold(race.course, outcome.pose, rest) {
+        can_hold(race.course, player.pose, (line + [best]) + rest)
+      }
+    } by {
+      prove ([best] + rest)[1..] == rest
+      prove can_hold(race.course, pose, [best] + rest)
+      prove (line + [best]) + rest == line + ([best] + rest)
+    }
+
     line.push(best)
     if outcome.ending == :ashore { break }
     pose = outcome.pose
@@ -104,8 +135,12 @@ fn expected_line(race: Race) -> List<Move> {
 
 // Whether a bird that tried to hold this line would lose its grip, or end up in a rock or a drift.
 fn goes_wide(course: Slope, start: Pose, line: [Move]) -> Bool {
+  claim result == not can_hold(course, start, line)
+
   var pose = start
-  for move in line {
+  for at, move in line {
+    invariant can_hold(course, start, line) == can_hold(course, pose, line[at..])
+
     if not motion.is_allowed(course, pose, move) { return true }
     outcome = motion.outcome(course, pose, move)
     match outcome.ending {
@@ -199,6 +234,10 @@ fn press_on(course: Slope, pose: Pose, moves: [Move]) -> List<Move> {
   if gaining.is_empty() { copy moves } else { gaining }
 }
 
+spec fn changes_snow(race: Race, penguin: Penguin, move: Move) -> Bool {
+  race.course_after(move, motion.outcome(race.course, race.bird(penguin).pose, move)) != race.course
+}
+
 fn weigh(race: Race, penguin: Penguin, style: Style, move: Move, player_line: [Move]) -> Option {
   outcome = motion.outcome(race.course, race.bird(penguin).pose, move)
   var score = score_from(race.course, outcome, style.foresight)
@@ -217,6 +256,7 @@ fn weigh(race: Race, penguin: Penguin, style: Style, move: Move, player_line: [M
 fn pick(race: Race, penguin: Penguin, style: Style, moves: [Move]) -> Choice {
   proved require not moves.is_empty()
   claim moves.has(result.move)
+  claim if result.mischief != :harmless { changes_snow(race, penguin, result.move) }
 
   player_line = expected_line(race)
   options = moves.map(move => weigh(race, penguin, style, move, player_line))
@@ -240,6 +280,9 @@ pub fn choose(race: Race, penguin: Penguin, style: Style) -> Choice uses nothing
   claim every move: Move {
     if is_safe(race.course, pose, move) { is_safe(race.course, pose, result.move) }
   }
+
+  // It's only said to have polished the player's bend if it really does polish some snow.
+  claim if result.mischief != :harmless { changes_snow(race, penguin, result.move) }
 
   // One that's out of patience, and slow enough to waddle, never fails to go downhill.
   claim if race.course.is_passable() and must_press_on(race.bird(penguin)) {
