@@ -104,6 +104,7 @@ fn expected_line(race: Race) -> List<Move> {
 
   var line = List<Move>(), pose = player.pose
   for moves_left in reverse 1..player_foresight + 1 {
+    // The line so far can be held, and brings the player to `pose`.
     invariant every rest: [Move] {
       if can_hold(race.course, pose, rest) { can_hold(race.course, player.pose, line + rest) }
     }
@@ -120,7 +121,6 @@ fn expected_line(race: Race) -> List<Move> {
         can_hold(race.course, player.pose, (line + [best]) + rest)
       }
     } by {
-      prove ([best] + rest)[1..] == rest
       prove can_hold(race.course, pose, [best] + rest)
       prove (line + [best]) + rest == line + ([best] + rest)
     }
@@ -138,9 +138,7 @@ fn goes_wide(course: Slope, start: Pose, line: [Move]) -> Bool {
   claim result == not can_hold(course, start, line)
 
   var pose = start
-  for at, move in line {
-    invariant can_hold(course, start, line) == can_hold(course, pose, line[at..])
-
+  for move in line {
     if not motion.is_allowed(course, pose, move) { return true }
     outcome = motion.outcome(course, pose, move)
     match outcome.ending {
