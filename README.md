@@ -39,14 +39,17 @@ Pip plans three moves ahead, and Mako four. Bruno plans three, and will go furth
 - **Polish.** From fresh or slick snow that's been polished once more, the same slide goes one square further, if nothing stops either. The bird loses a way to steer, and gains none.
 - **Other birds.** A move, a missed turn or quitting leaves the other birds just as they were. A crash leaves the bird dazed, and a finishing time falls in the round in which it reached the sea.
 - **Rivals don't crash by choice.** Every move that the game plays is allowed, and a rival's is never an immediate crash when some allowed move is safe.
+- **Remarks.** A rival's move only earns a remark about polishing your bend if it really changes some snow.
+- **Landing on a rival.** If nothing stops your slide, and the rivals on its last square who aren't dazed all slide off it in the next round, the ground under you is the ground that the menu went by, whatever the others do. The menu takes all other snow as it lies. The letter and the words in its cells are only tested.
 - **Nobody gets stuck.** On every seed's slope, there's a step downhill from every open square. Whatever the player does, each rival reaches the sea, so the game ends after `quit`. The proved limit is a loose one, 1,250 rounds. The results never come while a bird is still racing.
 
 The proofs stop at the race's state, and don't cover what's typed or printed. They're about a game that doesn't panic: indexes and overflow are checked at run time, where the compiler can't rule them out.
 
 ## What's only tested
 - The rivals finish about as soon as a waddler would, or sooner, even from odd places and speeds on polished snow. They plan ahead, and set traps.
+- A move that spoils your line gets a remark, and no other does. It's called a detour only when the rival left its own best line. "Your line" is the rival's guess at your next four moves.
 - No two rocks touch only by their corners.
 - The same seed and moves give the same race. The compiler does check that making a slope, choosing a rival's move and playing a move can't use the clock or the machine's random numbers.
 - Reading commands, the reason given for a refusal, the order of turns, that a dazed bird misses just one, exact finishing times, places, and all that's printed.
 
-test/races.py plays 200 races against the built program, and quits partway through about half of them. It referees each move, chart, menu, path and time against test/rules.py, which is a plain version of the rules. It doesn't judge a rival's remark about polishing your bend.
+test/races.py plays 200 races against the built program, and quits partway through about half of them. It referees each move, chart, menu, path and time against test/rules.py, which is a plain version of the rules. Of a rival's remark about polishing your bend, it checks only that the move polished some snow.
