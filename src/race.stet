@@ -4,13 +4,23 @@ import ./motion { Move, Outcome, Pose }
 import ./slope { Slope, polished }
 
 // The birds move in this order, so the player sees the rivals' polish before choosing a move.
-// The rivals start ahead, since a bird can only polish the snow for those behind it.
-pub table Penguin | title: Str | symbol: Char | start: Square {
-  pip             | "Pip"      | 'P'          | Square { column: 4, row: 3 }
-  bruno           | "Bruno"    | 'B'          | Square { column: 6, row: 5 }
-  mako            | "Mako"     | 'M'          | Square { column: 2, row: 9 }
-  you             | "You"      | '@'          | Square { column: 0, row: 7 }
+pub table Penguin | title: Str | symbol: Char {
+  pip             | "Pip"      | 'P'
+  bruno           | "Bruno"    | 'B'
+  mako            | "Mako"     | 'M'
+  you             | "You"      | '@'
 }
+
+// These go from front to back, as a start order does.
+pub const starting_squares = [
+  Square { column: 6, row: 5 },
+  Square { column: 4, row: 3 },
+  Square { column: 2, row: 9 },
+  Square { column: 0, row: 7 },
+]
+
+// The rivals start ahead, since a bird can only polish the snow for those behind it.
+pub const rivals_first: List<Penguin> = [:bruno, :pip, :mako, :you]
 
 // A time is in hundredths of a round.
 pub type Status = racing | dazed | finished(time: Int) | retired
@@ -19,7 +29,13 @@ pub type Status = racing | dazed | finished(time: Int) | retired
 pub data Leg { round: Int, move: Move, outcome: Outcome }
 
 // `stalls` counts the moves that have taken it no further downhill.
-pub data Bird { pose: Pose, status: Status = :racing, legs: List<Leg> = [], stalls: Int = 0 }
+pub data Bird {
+  start: Square,
+  pose: Pose,
+  status: Status = :racing,
+  legs: List<Leg> = [],
+  stalls: Int = 0,
+}
 
 pub fn Bird.is_on_course(self) -> Bool { @status is :racing | :dazed }
 
@@ -59,14 +75,19 @@ pub spec fn is_sound(course: Slope, bird: Bird) -> Bool {
     and (course.at(bird.pose.square) == :sea) == (bird.status is :finished(_))
 }
 
-pub fn Race.new(course: Slope) -> Race {
-  proved require every penguin: Penguin { is_on_snow(course, penguin.start) }
+pub fn Race.new(course: Slope, start_order: [Penguin] = rivals_first) -> Race {
+  proved require every square in starting_squares { is_on_snow(course, square) }
   claim result.starting_course == course and result.course == course and result.round == 1
   claim every penguin: Penguin {
     result.bird(penguin).status == :racing and result.bird(penguin).stalls == 0
   }
 
-  Race.starting_at(course, Penguin.all.map(penguin => Pose { square: penguin.start }))
+  poses = Penguin.all.map(penguin => {
+    position = start_order.find(penguin) else panic("a start order has every bird")
+    Pose { square: starting_squares[position] }
+  })
+
+  Race.starting_at(course, poses)
 }
 
 pub fn Race.starting_at(course: Slope, poses: [Pose]) -> Race {
@@ -75,7 +96,8 @@ pub fn Race.starting_at(course: Slope, poses: [Pose]) -> Race {
       and motion.is_within_limits(pose.velocity.downhill, pose.velocity.sideways)
   }
 
-  Race { starting_course: course, course, round: 1, birds: poses.map(pose => Bird { pose }) }
+  birds = poses.map(pose => Bird { start: pose.square, pose })
+  Race { starting_course: course, course, round: 1, birds }
 }
 
 pub fn Race.bird(self, penguin: Penguin) -> read Bird { @birds[Int(penguin)] }

@@ -1,5 +1,11 @@
 import ./helpers { pose_at, race_on, sketch, slide, waddle }
 
+test "the birds line up at rest, from front to back" {
+  race = Race.new(sketch([]), [:mako, :you, :bruno, :pip])
+  expect Penguin.all.map(penguin => race.bird(penguin).pose)
+    == [pose_at(0, 7), pose_at(2, 9), pose_at(6, 5), pose_at(4, 3)]
+}
+
 test "a slide polishes each square that it leaves by one grade" {
   var race = race_on(["*.-=.."], pose_at(0, 0, 4))
   _ = race.play(:you, slide(0, 0))

@@ -1,6 +1,6 @@
 // What's printed when the race is over: everyone's path, and the finishing order.
 import ./chart { Chart }
-import ./race { Leg, Penguin, Race }
+import ./race { Bird, Leg, Penguin, Race }
 import ./slope { Slope }
 
 const stops_per_line = 5
@@ -10,11 +10,11 @@ pub fn report(race: Race) -> List<Text> {
   order = race.finishing_order()
   var lines = List<Text>()
   for penguin in order {
-    legs = race.bird(penguin).legs
+    bird = race.bird(penguin)
     lines.push("")
     lines.push("{penguin.title} took this path (o passed, O ended a move, X crashed):")
-    lines.append(draw_path(race.starting_course, penguin, legs))
-    lines.append(list_stops(penguin, legs))
+    lines.append(draw_path(race.starting_course, penguin, bird))
+    lines.append(list_stops(bird))
   }
 
   lines.push("")
@@ -23,14 +23,15 @@ pub fn report(race: Race) -> List<Text> {
   lines
 }
 
-fn draw_path(course: Slope, penguin: Penguin, legs: [Leg]) -> List<Text> {
+fn draw_path(course: Slope, penguin: Penguin, bird: Bird) -> List<Text> {
+  legs = bird.legs
   var picture = Chart.new(course)
   for leg in legs {
     for square in leg.outcome.path { picture.mark(square, 'o') }
   }
 
   for leg in legs { picture.mark(leg.outcome.pose.square, 'O') }
-  picture.mark(penguin.start, penguin.symbol)
+  picture.mark(bird.start, penguin.symbol)
   for leg in legs {
     if leg.outcome.ending == :crashed { picture.mark(leg.outcome.pose.square, 'X') }
   }
@@ -48,9 +49,9 @@ fn describe_stop(leg: Leg) -> Text {
   }
 }
 
-fn list_stops(penguin: Penguin, legs: [Leg]) -> List<Text> {
-  var stops: List<Text> = ["from {penguin.start}"]
-  for leg in legs { stops.push("> {describe_stop(leg)}") }
+fn list_stops(bird: Bird) -> List<Text> {
+  var stops: List<Text> = ["from {bird.start}"]
+  for leg in bird.legs { stops.push("> {describe_stop(leg)}") }
   stops.chunks(stops_per_line).map(chunk => "   " + chunk.join(" "))
 }
 
