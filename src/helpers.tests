@@ -1,7 +1,7 @@
 // Short ways to set a scene in a test.
 import ./grid { Square }
 import ./motion { Move, Nudge, Pose, Unit, Velocity }
-import ./race { Race }
+import ./race { Penguin, Race }
 import ./slope { Ground, Slope }
 
 // Returns a slope of fresh snow, with this picture in its top left corner.
@@ -27,3 +27,18 @@ pub fn race_on(rows: [Str], you: Pose, pip: Pose = pose_at(0, 10)) -> Race {
 
 pub fn slide(downhill: Unit, sideways: Unit) -> Move { :slide(Nudge { downhill, sideways }) }
 pub fn waddle(downhill: Unit, sideways: Unit) -> Move { :waddle(Nudge { downhill, sideways }) }
+
+// Returns a race that's over. Each bird crossed the line halfway through its round, or retired.
+pub fn race_timed(rounds: [Int?]) -> Race {
+  var race = Race.starting_at(sketch([]), Penguin.all.map(_ => pose_at(71, 0)))
+  while not race.is_over() {
+    for at, penguin in Penguin.all {
+      if rounds[at] == race.round { _ = race.play(penguin, waddle(1, 0)) }
+      if rounds[at] is none and race.round == 1 { race.retire(penguin) }
+    }
+
+    race.end_round()
+  }
+
+  race
+}
