@@ -1,0 +1,52 @@
+// The state of a cup: the races that are over, and how the next one starts.
+import ./race { Penguin, Race, rivals_first }
+import ./slope { Slope }
+import ./standings
+import ./terrain
+
+pub type SlopeCount = Int where 1 <= it <= 5, "has to be from 1 to 5"
+
+// Whether each of these slopes has a number that an Int can hold.
+pub fn has_seeds(first_seed: Int, slopes: SlopeCount) -> Bool {
+  first_seed <= Int.max_value() - (slopes - 1)
+}
+
+// The points and the snow are worked out from `races`, so they can't fall out of step with it.
+pub type Cup { first_seed: Int, slopes: SlopeCount, pub readonly races: List<Race> }
+
+pub fn Cup.new(first_seed: Int, slopes: SlopeCount) -> Cup {
+  require has_seeds(first_seed, slopes)
+
+  Cup { first_seed, slopes, races: [] }
+}
+
+pub fn Cup.race_count(self) -> Int { 2 * @slopes }
+
+pub fn Cup.is_complete(self) -> Bool { @races.size == @race_count() }
+
+pub fn Cup.next_seed(self) -> Int { @first_seed + @races.size / 2 }
+
+pub fn Cup.is_second_run_next(self) -> Bool { @races.size % 2 == 1 }
+
+fn Cup.next_course(self) -> Slope {
+  if @is_second_run_next() { return @races[@races.size - 1].course }
+  terrain.generate(@next_seed())
+}
+
+// Lists the birds from front to back.
+pub fn Cup.next_start_order(self) -> List<Penguin> {
+  if @races.is_empty() { return rivals_first }
+  standings.after(@races).map(standing => standing.penguin).reversed()
+}
+
+pub fn Cup.next_race(self) -> Race uses nothing {
+  require not @is_complete()
+
+  Race.new(@next_course(), @next_start_order())
+}
+
+pub fn Cup.record(edit self, take race: Race) {
+  require race.is_over() and not @is_complete()
+
+  @races.push(race)
+}
