@@ -60,5 +60,7 @@ fn standing(race: Race, penguin: Penguin) -> Text {
   (:finished(time), some(place)) =
     (race.bird(penguin).status, race.place(penguin)) else return "  -  {name} did not finish"
 
-  "  {place}. {name} {time / 100}.{(time % 100).zero_pad(2)} rounds"
+  "  {place}. {name} {in_rounds(time)}"
 }
+
+pub fn in_rounds(time: Int) -> Text { "{time / 100}.{(time % 100).zero_pad(2)} rounds" }
