@@ -1,7 +1,7 @@
 // What the player can type.
 import ./motion { Move, Nudge, Unit }
 
-pub type Command = play(Move) | help | quit
+pub type Command = play(Move) | help | quit | blank
 
 // The keys lie on the keyboard as their landing squares do on the chart.
 pub table Letter | nudge: Nudge {
@@ -33,6 +33,7 @@ pub fn parse(line: [u8]) -> Command? {
   text = (try line.utf8()).lower_ascii()
   words = text.words().list()
   match words {
+    [] => :blank
     ["help"] | ["?"] => :help
     ["quit"] => :quit
     ["waddle", ..] => :play(:waddle(try parse_nudge(words[1..])))

@@ -14,8 +14,10 @@ test "help and quit" {
   expect parse("quit") == :quit
 }
 
+test "a line with nothing but spaces is blank" { expect parse(each("", " ", " \t ")) == :blank }
+
 test "anything else isn't a command" {
-  expect parse(each("", "k", "1", "2 0", "0 -2", "1 0 0", "d d", "waddle", "quit now")) is none
+  expect parse(each("k", "1", "2 0", "0 -2", "1 0 0", "d d", "waddle", "quit now")) is none
   expect parse("99999999999999999999 0") is none
   expect parse([0xff]) is none
 }

@@ -1,14 +1,16 @@
-// belly-race [--seed N]
+// belly-race [--seed N] [--cup N]
 //
 // Only this module reads and prints. The others take values and return values.
 import cli
 import io
-import ./commands
+import ./commands { Command }
 import ./commentary
+import ./cup { Cup, SlopeCount, has_seeds }
 import ./motion { Move }
 import ./race { Bird, Penguin, Race }
 import ./results
 import ./rivals
+import ./scoreboard
 import ./terrain
 import ./view
 
@@ -17,10 +19,16 @@ const random_seeds = 100_000
 
 // Race three computer penguins down a snowy slope to the shore.
 data Options {
-  seed: Int?,  // choose the slope, which is otherwise random
+  seed: Int?,        // choose the slope, which is otherwise random
+  cup: SlopeCount?,  // race a cup for points: two runs on each of N slopes, from 1 to 5
 }
+  where not (seed is some(first) and cup is some(slopes) and not has_seeds(first, slopes)),
+    "--seed is too large for that many slopes"
 
-Options is cli.Cli { seed as "--seed N" }
+Options is cli.Cli { seed as "--seed N", cup as "--cup N" }
+
+// The person at the keyboard, who has quit once they've typed that, or their input has ended.
+type Player { input: io.Reader, has_quit: Bool = false }
 
 // This is only what the proof needs. A rival usually takes about 18 rounds.
 const last_round = 1250
@@ -58,14 +66,21 @@ fn print_lines(lines: [Text]) {
   for line in lines { Console.print(line) }
 }
 
-// Asks until the player gives a move that's allowed. Returns none if they quit or the input ends.
-fn ask_for_move(race: Race, edit input: io.Reader) -> Move? {
+// Returns none if the answer isn't understood.
+fn Player.ask(edit self, question: Str) -> Command? {
+  Console.print(question)
+  command = if @input.read_line() is some(line) { commands.parse(line) } else { Command.quit }
+  if command == :quit { @has_quit = true }
+  command
+}
+
+// Asks until the player gives a move that's allowed. Returns none if they quit.
+fn ask_for_move(race: Race, edit player: Player) -> Move? {
   print_lines(view.menu(race))
   loop {
-    Console.print(view.prompt(race))
-    line = try input.read_line()
-    match commands.parse(line) {
-      none => Console.print("Type one of q w e a s d z x c, or two numbers from -1 to 1.")
+    match player.ask(view.prompt(race)) {
+      none | some(:blank) =>
+        Console.print("Type one of q w e a s d z x c, or two numbers from -1 to 1.")
       some(:quit) => return none
       some(:help) => {
         Console.print(commentary.help)
@@ -79,7 +94,7 @@ fn ask_for_move(race: Race, edit input: io.Reader) -> Move? {
   }
 }
 
-fn take_turn(edit race: Race, penguin: Penguin, edit input: io.Reader) {
+fn take_turn(edit race: Race, penguin: Penguin, edit player: Player) {
   proved require race.course.is_passable() and race.bird(penguin).is_on_course()
   claim race.course.is_passable() and race.keeps_others(old race, penguin)
   claim if penguin != :you {
@@ -94,7 +109,7 @@ fn take_turn(edit race: Race, penguin: Penguin, edit input: io.Reader) {
     choice = rivals.choose(race, penguin, style)
     leg = race.play(penguin, choice.move)
     Console.print(commentary.describe(penguin, leg) + commentary.aside(choice.mischief))
-  } else if ask_for_move(race, edit input) is some(move) {
+  } else if ask_for_move(race, edit player) is some(move) {
     Console.print(commentary.describe(penguin, race.play(penguin, move)))
   } else {
     race.retire(penguin)
@@ -113,7 +128,7 @@ spec fn are_rivals_on_time(race: Race, round: Int) -> Bool {
   }
 }
 
-fn play_round(edit race: Race, edit input: io.Reader) {
+fn play_round(edit race: Race, edit player: Player) {
   proved require race.course.is_passable() and are_rivals_on_time(race, race.round)
   claim if succeeds {
     race.course.is_passable() and are_rivals_on_time(race, race.round)
@@ -126,10 +141,43 @@ fn play_round(edit race: Race, edit input: io.Reader) {
   Console.print("\nRound {race.round}")
   for penguin in Penguin.all {
     if penguin == :you { print_lines(view.course(race)) }
-    if race.bird(penguin).is_on_course() { take_turn(edit race, penguin, edit input) }
+    if race.bird(penguin).is_on_course() { take_turn(edit race, penguin, edit player) }
   }
 
   race.end_round()
+}
+
+fn play_race(take start: Race, edit player: Player) -> Race {
+  var race = start
+  while not race.is_over() {
+    invariant race.course.is_passable() and are_rivals_on_time(race, race.round)
+
+    play_round(edit race, edit player)
+  }
+
+  print_lines(results.report(race))
+  race
+}
+
+// Asks until the player starts the next race, or quits.
+fn wait_for_next_race(edit player: Player) {
+  while not player.has_quit {
+    if player.ask("Next race? (Enter, table, help or quit)") == :blank { return }
+  }
+}
+
+fn play_cup(first_seed: Int, slopes: SlopeCount, edit player: Player) {
+  var cup = Cup.new(first_seed, slopes)
+  while not cup.is_complete() and not player.has_quit {
+    Console.print("")
+    print_lines(scoreboard.opening(cup))
+    cup.record(play_race(cup.next_race(), edit player))
+    Console.print("")
+    print_lines(scoreboard.cup_table(cup))
+    if not cup.is_complete() { wait_for_next_race(edit player) }
+  }
+
+  Console.print(scoreboard.last_line(cup))
 }
 
 fn main() -> u8 {
@@ -138,13 +186,16 @@ fn main() -> u8 {
   Console.print("BELLY RACE TO SHORE, on slope {seed}\n")
   Console.print(commentary.help)
 
-  var race = Race.new(terrain.generate(seed)), input = io.stdin()
-  while not race.is_over() {
-    invariant race.course.is_passable() and are_rivals_on_time(race, race.round)
-
-    play_round(edit race, edit input) catch e { return io.report(1, "belly-race: {e}") }
+  var player = Player { input: io.stdin() }
+  {
+    if options.cup is some(slopes) {
+      play_cup(seed, slopes, edit player)
+    } else {
+      _ = play_race(Race.new(terrain.generate(seed)), edit player)
+    }
+  } catch e {
+    return io.report(1, "belly-race: {e}")
   }
 
-  print_lines(results.report(race))
   0
 }

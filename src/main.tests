@@ -151,13 +151,87 @@ test "a player who keeps typing letters gets a race that repeats exactly" (
   })
 }
 
+// Types these words, one to a line, with "Enter" for a blank one. Returns what the game printed.
+fn play_words(options: Str, words: Str) -> Text {
+  input = words.words().map(word => "{word.trim_prefix("Enter")}\n").join("")
+  game = run_command(options, input: input)
+  expect game.exit_code == 0 and game.stderr == ""
+  expect game.stdout.lines().all(line => line.size <= 80)
+  game.stdout
+}
+
+const table_after_first_race = """
+  Cup after 1 of 4 races
+    1. Bruno  5 points, 19.10 rounds, places 1
+    2. Mako   3 points, 21.10 rounds, places 2
+    3. Pip    2 points, 21.30 rounds, places 3
+    4. You    0 points, places -
+  """
+
+test "the player can win a cup, and equal points go by total time" with scenarios {
+  with_game(() => {
+    output = play_words(
+      "--cup 1 --seed 19",
+      "e d d d x a z s d d w w d x x w w Enter d d w s d d x d x w s s c d d e d",
+    )
+    expect output.contains("second run\nStart: Bruno 6,5, Pip 4,3, You 2,9, Mako 0,7\n")
+    expect output.lines().last_items(6) == [
+      "Cup after 2 of 2 races",
+      "  1. You    8 points, 32.38 rounds, places 2 1",
+      "  2. Mako   8 points, 35.40 rounds, places 1 2",
+      "  3. Pip    3 points, 40.95 rounds, places 3 4",
+      "  4. Bruno  3 points, 41.40 rounds, places 4 3",
+      "You won the cup!",
+    ]
+  })
+}
+
+test "quitting scores the race under way, and leaves the cup unfinished" with scenarios {
+  with_game(() => {
+    output = play_words("--cup 2 --seed 7", each("quit", "", "quit Enter"))
+    expect output.ends_with("{table_after_first_race}\nThe cup was left unfinished.\n")
+    expect output.count("Cup after") == 1 and not output.contains("Race 2")
+  })
+}
+
+test "a cup has 1 to 5 slopes, whose numbers are all in range" with scenarios {
+  options = each(
+    "--cup 0",
+    "--cup 6",
+    "--cup -1",
+    "--cup two",
+    "--cup",
+    "--cup 2 --seed 9223372036854775807",
+    "--cup 5 --seed 9223372036854775804",
+  )
+  with_game(() => {
+    game = run_command(options)
+    expect game.exit_code == 2 and game.stdout == ""
+  })
+}
+
+test "a cup can end on the slope with the largest number" with scenarios {
+  with_game(() => {
+    output = play_words("--cup 1 --seed 9223372036854775807", "")
+    expect output.contains("\nRace 1 of 2: slope 9223372036854775807, first run\n")
+  })
+}
+
+test "a random cup names the seed that repeats it" with scenarios {
+  with_game(() => {
+    first = play_words("--cup 2", "")
+    seed = first.lines()[0].trim_prefix("BELLY RACE TO SHORE, on slope ")
+    expect play_words("--cup 2 --seed {seed}", "") == first
+  })
+}
+
 // Plays the game's own rounds from these poses. There's no input, so the player quits at once.
 fn expect_rivals_to_finish(course: Slope, poses: [Pose]) {
   with Stdin = FakeStdin.new([]), Fs, Disk, FileInfo, FileControl = FakeDisk.new() {
-    var race = Race.starting_at(course, poses), input = io.stdin()
+    var race = Race.starting_at(course, poses), player = Player { input: io.stdin() }
     while not race.is_over() {
       expect race.round <= slope.length + 10  // That's time enough to waddle all the way.
-      play_round(edit race, edit input)
+      play_round(edit race, edit player)
     }
 
     expect [Penguin.pip, :bruno, :mako].all(rival => race.bird(rival).status is :finished(_))

@@ -9,3 +9,4 @@ grep -q 'on slope 7$' first
 
 "$PROGRAM" --help > help
 grep -q -- '--seed N' help
+grep -q -- '--cup N' help
