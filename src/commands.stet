@@ -1,7 +1,7 @@
 // What the player can type.
 import ./motion { Move, Nudge, Unit }
 
-pub type Command = play(Move) | help | quit | blank
+pub type Command = play(Move) | help | quit | show_table | retire | blank
 
 // The keys lie on the keyboard as their landing squares do on the chart.
 pub table Letter | nudge: Nudge {
@@ -36,6 +36,8 @@ pub fn parse(line: [u8]) -> Command? {
     [] => :blank
     ["help"] | ["?"] => :help
     ["quit"] => :quit
+    ["table"] => :show_table
+    ["retire"] => :retire
     ["waddle", ..] => :play(:waddle(try parse_nudge(words[1..])))
     else => :play(:slide(try parse_nudge(words)))
   }

@@ -14,6 +14,11 @@ test "help and quit" {
   expect parse("quit") == :quit
 }
 
+test "a cup's commands" {
+  expect parse(each("table", " TABLE ")) == :show_table
+  expect parse("Retire") == :retire
+}
+
 test "a line with nothing but spaces is blank" { expect parse(each("", " ", " \t ")) == :blank }
 
 test "anything else isn't a command" {

@@ -27,6 +27,18 @@ pub const help: Text = """
   It moves before you do, so the forecast counts on it polishing that square.
   """
 
+pub const cup_help: Text = """
+  In the cup, first to fourth earn 5, 3, 2 and 1 points, and not finishing earns
+  none. On equal points, the lower total time ranks higher, and a bird that has
+  missed a finish ranks lower. After the first race, the birds start in the
+  reverse of the table's order, with the leader at the back. Each slope is raced
+  twice, and the second run is on the snow as the first left it.
+    table    shows the cup so far, and costs no turn
+    retire   gives up this race alone
+    quit     leaves the cup, once the rivals have finished any race under way
+    Enter    between races, starts the next one
+  """
+
 pub fn describe(penguin: Penguin, leg: Leg) -> Text {
   name = penguin.title
   verb = if leg.move is :waddle(_) { "waddled" } else { "slid" }

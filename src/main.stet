@@ -74,27 +74,35 @@ fn Player.ask(edit self, question: Str) -> Command? {
   command
 }
 
-// Asks until the player gives a move that's allowed. Returns none if they quit.
-fn ask_for_move(race: Race, edit player: Player) -> Move? {
+fn print_help(in_cup: Bool) {
+  Console.print(commentary.help)
+  if in_cup { Console.print("\n{commentary.cup_help}") }
+}
+
+// Asks until the player gives a move that's allowed. Returns none if they give up the race.
+fn ask_for_move(race: Race, cup: read Cup?, edit player: Player) -> Move? {
   print_lines(view.menu(race))
   loop {
     match player.ask(view.prompt(race)) {
-      none | some(:blank) =>
-        Console.print("Type one of q w e a s d z x c, or two numbers from -1 to 1.")
       some(:quit) => return none
+      some(:retire) if cup is not none => return none
+      some(:show_table) if cup is some(so_far) => print_lines(scoreboard.cup_table(so_far))
       some(:help) => {
-        Console.print(commentary.help)
+        print_help(in_cup: cup is not none)
         print_lines(view.course(race) + view.menu(race))
       }
       some(:play(move)) => {
         refusal = motion.refusal(race.course, race.bird(:you).pose, move) else return move
         Console.print(refusal.reason)
       }
+      none | some(:retire | :show_table | :blank) => {
+        Console.print("Type one of q w e a s d z x c, or two numbers from -1 to 1.")
+      }
     }
   }
 }
 
-fn take_turn(edit race: Race, penguin: Penguin, edit player: Player) {
+fn take_turn(edit race: Race, penguin: Penguin, cup: read Cup?, edit player: Player) {
   proved require race.course.is_passable() and race.bird(penguin).is_on_course()
   claim race.course.is_passable() and race.keeps_others(old race, penguin)
   claim if penguin != :you {
@@ -109,7 +117,7 @@ fn take_turn(edit race: Race, penguin: Penguin, edit player: Player) {
     choice = rivals.choose(race, penguin, style)
     leg = race.play(penguin, choice.move)
     Console.print(commentary.describe(penguin, leg) + commentary.aside(choice.mischief))
-  } else if ask_for_move(race, edit player) is some(move) {
+  } else if ask_for_move(race, cup, edit player) is some(move) {
     Console.print(commentary.describe(penguin, race.play(penguin, move)))
   } else {
     race.retire(penguin)
@@ -128,7 +136,7 @@ spec fn are_rivals_on_time(race: Race, round: Int) -> Bool {
   }
 }
 
-fn play_round(edit race: Race, edit player: Player) {
+fn play_round(edit race: Race, cup: read Cup?, edit player: Player) {
   proved require race.course.is_passable() and are_rivals_on_time(race, race.round)
   claim if succeeds {
     race.course.is_passable() and are_rivals_on_time(race, race.round)
@@ -141,18 +149,19 @@ fn play_round(edit race: Race, edit player: Player) {
   Console.print("\nRound {race.round}")
   for penguin in Penguin.all {
     if penguin == :you { print_lines(view.course(race)) }
-    if race.bird(penguin).is_on_course() { take_turn(edit race, penguin, edit player) }
+    if race.bird(penguin).is_on_course() { take_turn(edit race, penguin, cup, edit player) }
   }
 
   race.end_round()
 }
 
-fn play_race(take start: Race, edit player: Player) -> Race {
+// In a cup, `cup` has the races before this one.
+fn play_race(take start: Race, cup: read Cup?, edit player: Player) -> Race {
   var race = start
   while not race.is_over() {
     invariant race.course.is_passable() and are_rivals_on_time(race, race.round)
 
-    play_round(edit race, edit player)
+    play_round(edit race, cup, edit player)
   }
 
   print_lines(results.report(race))
@@ -160,9 +169,14 @@ fn play_race(take start: Race, edit player: Player) -> Race {
 }
 
 // Asks until the player starts the next race, or quits.
-fn wait_for_next_race(edit player: Player) {
+fn wait_for_next_race(cup: Cup, edit player: Player) {
   while not player.has_quit {
-    if player.ask("Next race? (Enter, table, help or quit)") == :blank { return }
+    match player.ask("Next race? (Enter, table, help or quit)") {
+      some(:blank) => return
+      some(:show_table) => print_lines(scoreboard.cup_table(cup))
+      some(:help) => print_help(in_cup: true)
+      none | some(:quit | :retire | :play(_)) => {}
+    }
   }
 }
 
@@ -171,10 +185,10 @@ fn play_cup(first_seed: Int, slopes: SlopeCount, edit player: Player) {
   while not cup.is_complete() and not player.has_quit {
     Console.print("")
     print_lines(scoreboard.opening(cup))
-    cup.record(play_race(cup.next_race(), edit player))
+    cup.record(play_race(cup.next_race(), cup, edit player))
     Console.print("")
     print_lines(scoreboard.cup_table(cup))
-    if not cup.is_complete() { wait_for_next_race(edit player) }
+    if not cup.is_complete() { wait_for_next_race(cup, edit player) }
   }
 
   Console.print(scoreboard.last_line(cup))
@@ -184,14 +198,14 @@ fn main() -> u8 {
   options = cli.read<Options>("belly-race") catch e { return cli.report(e) }
   seed = options.seed else Random.below(random_seeds)
   Console.print("BELLY RACE TO SHORE, on slope {seed}\n")
-  Console.print(commentary.help)
+  print_help(in_cup: options.cup is not none)
 
   var player = Player { input: io.stdin() }
   {
     if options.cup is some(slopes) {
       play_cup(seed, slopes, edit player)
     } else {
-      _ = play_race(Race.new(terrain.generate(seed)), edit player)
+      _ = play_race(Race.new(terrain.generate(seed)), none, edit player)
     }
   } catch e {
     return io.report(1, "belly-race: {e}")

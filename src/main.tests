@@ -160,6 +160,8 @@ fn play_words(options: Str, words: Str) -> Text {
   game.stdout
 }
 
+const next_race = "Next race? (Enter, table, help or quit)"
+
 const table_after_first_race = """
   Cup after 1 of 4 races
     1. Bruno  5 points, 19.10 rounds, places 1
@@ -167,6 +169,131 @@ const table_after_first_race = """
     3. Pip    2 points, 21.30 rounds, places 3
     4. You    0 points, places -
   """
+
+// Returns what's printed from the last time that this appears.
+fn from_last(output: Str, text: Str) -> Text {
+  expect output.contains(text)
+  "{text}{output.split_text(text).last() else panic("a split has a part")}"
+}
+
+test "the table costs no turn, and retiring gives up one race" with scenarios {
+  with_game(() => {
+    output = play_words("--cup 2 --seed 7", "table retire")
+    expect output.contains("""
+      Race 1 of 4: slope 7, first run
+      Start: Bruno 6,5, Pip 4,3, Mako 2,9, You 0,7
+
+      Round 1
+      """)
+    expect output.cut_text("Round 2").0.contains("""
+      Cup after 0 of 4 races
+        1. Pip    0 points
+        1. Bruno  0 points
+        1. Mako   0 points
+        1. You    0 points
+      Your move? (a letter, waddle and a letter, help or quit)
+      You sat down to watch the others finish.
+      """)
+    expect output.contains("did not finish\n\n{table_after_first_race}\n{next_race}\n")
+  })
+}
+
+test "the second run has a reversed start, on polished snow" with scenarios {
+  with_game(() => {
+    output = play_words("--cup 2 --seed 7", "table retire d Enter retire")
+    expect output.contains("""
+      {next_race}
+      {next_race}
+
+      Race 2 of 4: slope 7, second run
+      Start: You 6,5, Pip 4,3, Mako 2,9, Bruno 0,7
+
+      Round 1
+      Pip slid to 6,3.
+      Bruno slid to 1,7.
+      Mako slid to 4,9.
+      """)
+    second = from_last(output, "Race 2 of 4")
+    expect second.contains("You are at 6,5 on slick snow (glide +1), going 0 downhill.")
+    expect second.contains("\n   from 6,5\n\nFinishing order")
+    expect second.contains("""
+      Cup after 2 of 4 races
+        1. Bruno  7 points, 42.88 rounds, places 1 3
+        2. Pip    7 points, 43.05 rounds, places 3 1
+        3. Mako   6 points, 43.97 rounds, places 2 2
+        4. You    0 points, places - -
+      """)
+  })
+}
+
+test "the next slope is fresh, and quitting in the last race completes the cup" with scenarios {
+  with_game(() => {
+    output = play_words("--cup 2 --seed 7", "table retire d Enter retire Enter retire Enter quit")
+    third = from_last(output, "Race 3 of 4: slope 8, first run").cut_text("Round 2").0
+    expect third.lines()[1] == "Start: You 6,5, Mako 4,3, Pip 2,9, Bruno 0,7"
+    expect third.contains("You are at 6,5 on fresh snow")
+    expect output.lines().last_items(6) == [
+      "Cup after 4 of 4 races",
+      "  1. Pip    14 points, 76.20 rounds, places 3 1 3 1",
+      "  2. Bruno  13 points, 77.70 rounds, places 1 3 2 2",
+      "  3. Mako   13 points, 79.77 rounds, places 2 2 1 3",
+      "  4. You    0 points, places - - - -",
+      "Pip won the cup!",
+    ]
+  })
+}
+
+test "a dead heat shares its points, and its birds start in the reverse of their listing"
+    with scenarios {
+  with_game(() => {
+    output = play_words("--cup 1 --seed 14", "retire Enter")
+    expect output.contains("""
+      Cup after 1 of 2 races
+        1. Bruno  5 points, 15.30 rounds, places 1
+        1. Mako   5 points, 15.30 rounds, places 1
+        3. Pip    2 points, 15.50 rounds, places 3
+        4. You    0 points, places -
+      """)
+    expect output.contains("second run\nStart: You 6,5, Pip 4,3, Mako 2,9, Bruno 0,7\n")
+  })
+}
+
+test "between races, anything but a blank line or quit gets the question again" with scenarios {
+  (word, answer) = each(
+    ("table", "{table_after_first_race}\n"),
+    ("help", "{commentary.help}\n\n{commentary.cup_help}\n"),
+    ("retire", ""),
+    ("fly", ""),
+  )
+  with_game(() => {
+    expect play_words("--cup 2 --seed 7", "retire {word} quit")
+      .ends_with("places -\n{next_race}\n{answer}{next_race}\nThe cup was left unfinished.\n")
+  })
+}
+
+test "a blank line at the player's turn in a cup isn't understood" with scenarios {
+  with_game(() => {
+    output = play_words("--cup 1 --seed 7", "Enter d").cut_text("Round 2").0
+    expect output.count("Type one of") == 1 and output.contains("You slid to 1,7.")
+  })
+}
+
+test "a cup's help, at the start and when asked for, explains the cup" with scenarios {
+  with_game(() => {
+    output = play_words("--cup 1 --seed 7", "help")
+    for topic in ["5, 3, 2 and 1 points", "reverse", "second run is", "  table ", "  retire "] {
+      expect output.count(topic) == 2
+    }
+  })
+}
+
+test "a single race knows nothing of the cup" with scenarios {
+  with_game(() => {
+    output = play_words("--seed 7", "table retire help quit")
+    expect output.count("Type one of q w e a s d z x c, or two numbers from -1 to 1.") == 2
+    expect output.count("Your move?") == 4 and not output.lower_ascii().contains("cup")
+  })
+}
 
 test "the player can win a cup, and equal points go by total time" with scenarios {
   with_game(() => {
@@ -187,9 +314,12 @@ test "the player can win a cup, and equal points go by total time" with scenario
 }
 
 test "quitting scores the race under way, and leaves the cup unfinished" with scenarios {
+  (words, questions) =
+    each(("quit", 0), ("", 0), ("quit Enter", 0), ("retire quit", 1), ("retire", 1))
   with_game(() => {
-    output = play_words("--cup 2 --seed 7", each("quit", "", "quit Enter"))
-    expect output.ends_with("{table_after_first_race}\nThe cup was left unfinished.\n")
+    output = play_words("--cup 2 --seed 7", words)
+    asked = "{next_race}\n".repeat(questions)
+    expect output.ends_with("{table_after_first_race}\n{asked}The cup was left unfinished.\n")
     expect output.count("Cup after") == 1 and not output.contains("Race 2")
   })
 }
@@ -212,8 +342,9 @@ test "a cup has 1 to 5 slopes, whose numbers are all in range" with scenarios {
 
 test "a cup can end on the slope with the largest number" with scenarios {
   with_game(() => {
-    output = play_words("--cup 1 --seed 9223372036854775807", "")
-    expect output.contains("\nRace 1 of 2: slope 9223372036854775807, first run\n")
+    output = play_words("--cup 1 --seed 9223372036854775807", "retire Enter")
+    expect output.contains("\nRace 2 of 2: slope 9223372036854775807, second run\n")
+    expect output.ends_with(" won the cup!\n")
   })
 }
 
@@ -231,7 +362,7 @@ fn expect_rivals_to_finish(course: Slope, poses: [Pose]) {
     var race = Race.starting_at(course, poses), player = Player { input: io.stdin() }
     while not race.is_over() {
       expect race.round <= slope.length + 10  // That's time enough to waddle all the way.
-      play_round(edit race, edit player)
+      play_round(edit race, none, edit player)
     }
 
     expect [Penguin.pip, :bruno, :mako].all(rival => race.bird(rival).status is :finished(_))
