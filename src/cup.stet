@@ -46,7 +46,7 @@ pub fn Cup.next_race(self) -> Race uses nothing {
 }
 
 pub fn Cup.record(edit self, take race: Race) {
-  require race.is_over() and not @is_complete()
+  proved require race.is_over() and not @is_complete()
 
   @races.push(race)
 }

@@ -1,256 +1,12 @@
 #!/usr/bin/env python3
-"""Plays whole races against the built program, and referees them from its output alone.
-
-The output doesn't name a rival's move, and several slides can end at the same rock. So the referee
-keeps every race that the rules allow and that fits the lines so far. One has to fit to the end.
-"""
-import os
-import random
-import re
-import subprocess
+"""Referees two single races on each slope, and quits partway through one of them."""
 import sys
-from collections import Counter, deque
 
-from rules import LENGTH, NUDGES, POLISHED, STARTS, WIDTH, Bird, Race
-from rules import allowed_legs, attempt, ground_at
-
-SYMBOLS = {"Pip": "P", "Bruno": "B", "Mako": "M", "You": "@"}
-TITLES = {".": "fresh snow", "-": "slick snow (glide +1)", "=": "ice (glide +2)", "*": "a drift"}
-ASIDE = re.compile(r" (That polished a bend on your line\.|A detour, just to polish your bend!)$")
-MENU_CELL = re.compile(r"([qweasdzxc]): (.*?)(?= [qweasdzxc]:|  |$)")
-REFUSAL = re.compile(r"No grip!|You can't |You're going too fast|There's a rock in the way")
-RULER = "   " + "".join(f"{column:<10}" for column in range(0, LENGTH, 10)).rstrip()
-RUN_UP = 8
-
-# Counts what the referee has met, to show that the races reach each of its checks.
-met = Counter()
-
-
-def text(square):
-    return "%d,%d" % square
-
-
-def remark(name, leg):
-    verb, end = "slid" if leg.kind == "slide" else "waddled", text(leg.path[-1])
-    return {
-        "clear": f"{name} {verb} to {end}." if len(leg.path) > 1 else f"{name} stayed at {end}.",
-        "drift": f"{name} {verb} into a drift at {end}. Flump!",
-        "crash": f"{name} hit a rock beside {end}. CRASH!",
-        "sea": f"{name} {verb} into the sea. Splash!",
-    }[leg.ending]
-
-
-def chart(snow, marks):
-    rows = [list(row + "~~~") for row in snow]
-    for (x, y), symbol in marks:
-        rows[y][x] = symbol
-    return [RULER] + [f"{y:2} " + "".join(row) for y, row in enumerate(rows)]
-
-
-def slides(race):
-    you = race.birds["You"]
-    return {key: attempt(race.snow, you, ("slide", nudge)) for key, nudge in NUDGES.items()}
-
-
-def course_chart(race):
-    legs = slides(race) if race.birds["You"].status == "racing" else {}
-    marks = [(leg.path[-1], key) for key, leg in legs.items() if leg and leg.ending == "clear"]
-    return chart(race.snow, marks + [(race.birds[name].square, SYMBOLS[name]) for name in STARTS])
-
-
-def rivals_on(race, square):
-    """Lists those that aren't dazed, in the order that they move."""
-    rivals = [name for name in STARTS if name != "You" and race.birds[name].status != "dazed"]
-    return [name for name in rivals if race.birds[name].square == square]
-
-
-def menu_snow(race, landing):
-    rows, (x, y) = [list(row) for row in race.snow], landing
-    for _ in rivals_on(race, landing):
-        rows[y][x] = POLISHED[rows[y][x]]
-    return rows
-
-
-def forecast(race, leg):
-    if leg is None:
-        return "refused"
-    end = leg.path[-1]
-    if leg.ending != "clear":
-        stops = {"crash": "CRASH", "sea": "the sea!", "drift": f"{text(end)} stop in drift"}
-        return stops[leg.ending]
-
-    snow, rivals = menu_snow(race, end), rivals_on(race, end)
-    place = f"{text(end)} {SYMBOLS[rivals[-1]]}" if rivals else text(end)
-    if all(after.ending == "crash" for after in allowed_legs(snow, Bird(end, leg.velocity))):
-        return f"{place} then CRASH"
-    return place + {".": "", "-": " slick", "=": " ice", "*": " drift"}[ground_at(snow, end)]
-
-
-def menu(race):
-    you = race.birds["You"]
-    downhill, sideways = you.velocity
-    bearing = f" and {abs(sideways)} {'south' if sideways > 0 else 'north'}" if sideways else ""
-    under = TITLES[ground_at(race.snow, you.square)]
-    heading = f"You are at {text(you.square)} on {under}, going {downhill} downhill{bearing}."
-    return heading, {key: forecast(race, leg) for key, leg in slides(race).items()}
-
-
-def path_report(name, legs, first_snow):
-    marks = [(square, "o") for leg in legs for square in leg.path]
-    marks += [(leg.path[-1], "O") for leg in legs] + [(STARTS[name], SYMBOLS[name])]
-    marks += [(leg.path[-1], "X") for leg in legs if leg.ending == "crash"]
-    stops = [f"from {text(STARTS[name])}"]
-    for leg in legs:
-        mishap = {"drift": " drift", "crash": " crash"}.get(leg.ending, "")
-        stops.append(f"> {text(leg.path[-1])}{' waddle' if leg.kind == 'waddle' else mishap}")
-
-    heading = f"{name} took this path (o passed, O ended a move, X crashed):"
-    listed = ["   " + " ".join(stops[at : at + 5]) for at in range(0, len(stops), 5)]
-    return ["", heading] + chart(first_snow, marks) + listed
-
-
-def report(race, first_snow):
-    times = {name: bird.time for name, bird in race.birds.items() if bird.status == "finished"}
-    order = sorted(STARTS, key=lambda name: times.get(name, float("inf")))
-    lines = sum((path_report(name, race.birds[name].legs, first_snow) for name in order), [])
-    lines += ["", "Finishing order"]
-    for name in order:
-        if name in times:
-            place = 1 + sum(time < times[name] for time in times.values())
-            lines.append(f"  {place}. {name:6} {times[name] / 100:.2f} rounds")
-        else:
-            lines.append(f"  -  {name:6} did not finish")
-    return lines
-
-
-class Referee:
-    def __init__(self, lines, typed):
-        self.round = 0
-        self.lines, self.typed = deque(lines[lines.index("Round 1") - 1 :]), deque(typed)
-
-        # The birds have only been on the run-up, which was fresh, when the course is first drawn.
-        rows = [line[3 : 3 + LENGTH] for line in lines[lines.index(RULER) + 1 :][:WIDTH]]
-        self.first_snow = tuple(re.sub("[^#]", ".", row[:RUN_UP]) + row[RUN_UP:] for row in rows)
-        self.races = [Race(self.first_snow, {name: Bird(at) for name, at in STARTS.items()})]
-
-    def read(self, count):
-        return [self.lines.popleft() for _ in range(count)]
-
-    def keep(self, races, printed):
-        assert races, f"the rules don't allow this in round {self.round}: {printed}"
-        self.races = list({(race.snow, *race.birds.values()): race for race in races}.values())
-
-    def expect(self, printed, from_race):
-        self.keep([race for race in self.races if from_race(race) == printed], printed)
-
-    def status(self, name):
-        return self.races[0].birds[name].status
-
-    def set_status(self, name, status, line):
-        assert self.read(1) == [line], line
-        self.races = [race.change(name, status=status) for race in self.races]
-        met[status] += 1
-
-    def rival_turn(self, name):
-        printed, races = self.lines.popleft(), []
-        line, remarked = ASIDE.subn("", printed)
-        for race in self.races:
-            # It may crash only if it has no safe move.
-            legs = allowed_legs(race.snow, race.birds[name])
-            legs = [leg for leg in legs if leg.ending != "crash"] or legs
-            played = [race.play(name, leg, self.round) for leg in legs if remark(name, leg) == line]
-
-            # It's said to have polished a bend only if it polished some snow.
-            races += [after for after in played if not remarked or after.snow != race.snow]
-        self.keep(races, printed)
-        met["polished bend"] += remarked
-        met["rival", races[0].birds[name].legs[-1].ending] += 1
-
-    def player_turn(self):
-        heading, _, *rows = self.read(5)
-        cells = MENU_CELL.findall("  ".join(rows))
-        forecasts = {key: "refused" if cell.startswith("(") else cell for key, cell in cells}
-        self.expect((heading, forecasts), menu)
-        met["marked slide"] += sum(bool(re.search(r"\d [PBM]", cell)) for _, cell in cells)
-        while True:
-            assert self.lines.popleft().startswith("Your move?")
-            command = self.typed.popleft()
-            if command == "quit":
-                return self.set_status("You", "retired", "You sat down to watch the others finish.")
-
-            move = ("waddle" if command.startswith("waddle") else "slide", NUDGES[command[-1]])
-            line = self.lines.popleft()
-            tries = [(race, attempt(race.snow, race.birds["You"], move)) for race in self.races]
-            if not REFUSAL.match(line):
-                break
-            self.keep([race for race, leg in tries if leg is None], line)
-            met["refusal"] += 1
-
-        tries = [(race, leg) for race, leg in tries if leg and remark("You", leg) == line]
-        self.keep([race.play("You", leg, self.round) for race, leg in tries], line)
-        met["player", tries[0][1].ending] += 1
-
-    def run(self):
-        while any(self.status(name) in ("racing", "dazed") for name in STARTS):
-            self.round += 1
-            assert self.read(2) == ["", f"Round {self.round}"]
-            for name in STARTS:
-                if name == "You":
-                    self.expect(self.read(1 + WIDTH), course_chart)
-                if self.status(name) == "dazed":
-                    self.set_status(name, "racing", f"{name} saw stars, and missed a turn.")
-                elif self.status(name) == "racing" and name == "You":
-                    self.player_turn()
-                elif self.status(name) == "racing":
-                    self.rival_turn(name)
-
-        self.expect(list(self.lines), lambda race: report(race, self.first_snow))
-
-
-def choose(cells, may_waddle, rng):
-    """Mostly takes the slide that goes furthest without a warning, and sometimes blunders."""
-    if may_waddle and rng.random() < 0.3:
-        return "waddle " + rng.choice("edc")
-    if rng.random() < 0.1:
-        return rng.choice(["", "", "waddle "]) + rng.choice("qweasdzxc")
-
-    def appeal(letter):
-        cell = cells[letter]
-        if cell == "the sea!":
-            return 100
-        if not cell[0].isdigit() or "CRASH" in cell:
-            return -1
-        return int(cell.split(",")[0])
-
-    return max(cells, key=lambda letter: appeal(letter) + rng.random())
-
-
-def play(seed, quit_after):
-    """Returns the lines that the game printed, and those that were typed."""
-    rng, cells, lines, typed = random.Random(seed), {}, [], []
-    command, pipe = [os.environ["PROGRAM"], "--seed", str(seed)], subprocess.PIPE
-    with subprocess.Popen(command, stdin=pipe, stdout=pipe, text=True) as game:
-        for line in game.stdout:
-            line = line.rstrip("\n")
-            assert len(line) <= 80, line
-            assert line != "Round 300", "the race doesn't end"
-            lines.append(line)
-            cells.update(MENU_CELL.findall(line) if re.match("north|hold|south", line) else [])
-            if line.startswith("Your move?"):
-                quits = len(typed) == quit_after
-                typed.append("quit" if quits else choose(cells, "waddle" in line, rng))
-                print(typed[-1], file=game.stdin, flush=True)
-
-    assert game.returncode == 0
-    return lines, typed
-
+from referee import Referee, assert_met, play
 
 for seed in range(int(sys.argv[1]) if len(sys.argv) > 1 else 100):
     print("slope", seed)
     for quit_after in (None, seed % 20):
-        Referee(*play(seed, quit_after)).run()
+        Referee(*play(seed, quit_after)).single_race()
 
-print(met)
-endings = [(who, how) for who in ("rival", "player") for how in ("clear", "drift", "crash", "sea")]
-others = ["refusal", "retired", "racing", "marked slide", "polished bend"]
-assert all(met[case] for case in endings + others)
+assert_met()

@@ -1,4 +1,4 @@
-"""A plain version of the rules in README.md and NOTES.md, for races.py to referee by.
+"""A plain version of the rules in README.md and NOTES.md, for referee.py to go by.
 
 A square is (column, row), a velocity or a nudge is (downhill, sideways), and a move is
 ("slide", nudge) or ("waddle", nudge).
@@ -7,7 +7,9 @@ from functools import lru_cache
 from typing import NamedTuple
 
 LENGTH, WIDTH = 72, 13
-STARTS = {"Pip": (4, 3), "Bruno": (6, 5), "Mako": (2, 9), "You": (0, 7)}
+NAMES = ["Pip", "Bruno", "Mako", "You"]
+FIRST_STARTS = {"Bruno": (6, 5), "Pip": (4, 3), "Mako": (2, 9), "You": (0, 7)}
+POINTS = {1: 5, 2: 3, 3: 2, 4: 1, None: 0}
 NUDGES = dict(zip("qweasdzxc", [(dx, dy) for dy in (-1, 0, 1) for dx in (-1, 0, 1)]))
 MOVES = [(kind, nudge) for kind in ("slide", "waddle") for nudge in NUDGES.values()]
 GLIDE = {"-": 1, "=": 2}
@@ -84,9 +86,13 @@ def allowed_legs(snow, bird):
 class Race(NamedTuple):
     snow: tuple  # a string for each row
     birds: dict
+    first_snow: tuple
 
     def change(self, name, **fields):
-        return Race(self.snow, {**self.birds, name: self.birds[name]._replace(**fields)})
+        return self._replace(birds={**self.birds, name: self.birds[name]._replace(**fields)})
+
+    def times(self):
+        return {name: bird.time for name, bird in self.birds.items() if bird.status == "finished"}
 
     def play(self, name, leg, round_number):
         rows, bird = [list(row) for row in self.snow], self.birds[name]
@@ -100,7 +106,39 @@ class Race(NamedTuple):
             to_edge = LENGTH - 0.5 - bird.square[0]
             time = 100 * (round_number - 1) + int(100 * to_edge) // leg.columns
 
-        return Race(tuple(map("".join, rows)), self.birds).change(
+        return self._replace(snow=tuple(map("".join, rows))).change(
             name, square=leg.path[-1], velocity=leg.velocity, status=status, time=time,
             legs=bird.legs + (leg,),
         )
+
+
+def place_in(times, name):
+    return 1 + sum(time < times[name] for time in times.values()) if name in times else None
+
+
+class Row(NamedTuple):
+    place: int
+    name: str
+    points: int
+    total: int
+    places: list
+
+
+def cup_rows(results):
+    """Returns a cup's table, from the finishing times of each race so far."""
+    places = {name: [place_in(times, name) for times in results] for name in NAMES}
+    points = {name: sum(POINTS[place] for place in places[name]) for name in NAMES}
+    totals = {name: sum(times.get(name, float("inf")) for times in results) for name in NAMES}
+    keys = {name: (-points[name], totals[name]) for name in NAMES}
+    return [
+        Row(1 + sorted(keys.values()).index(keys[name]), name, points[name],
+            None if None in places[name] else totals[name], places[name])
+        for name in sorted(NAMES, key=keys.get)
+    ]
+
+
+def cup_starts(results):
+    if not results:
+        return FIRST_STARTS
+    last, third, second, leader = [row.name for row in reversed(cup_rows(results))]
+    return {last: (6, 5), third: (4, 3), second: (2, 9), leader: (0, 7)}
