@@ -7,7 +7,7 @@ import ./commands { Command }
 import ./commentary
 import ./cup { Cup, SlopeCount, has_seeds }
 import ./motion { Move }
-import ./race { Bird, Penguin, Race }
+import ./race { Bird, Penguin, Race, is_fit_to_race }
 import ./results
 import ./rivals
 import ./scoreboard
@@ -105,6 +105,7 @@ fn ask_for_move(race: Race, cup: read Cup?, edit player: Player) -> Move? {
 fn take_turn(edit race: Race, penguin: Penguin, cup: read Cup?, edit player: Player) {
   proved require race.course.is_passable() and race.bird(penguin).is_on_course()
   claim race.course.is_passable() and race.keeps_others(old race, penguin)
+  claim race.starting_course == (old race).starting_course
   claim if penguin != :you {
     race.bird(penguin).status != :retired
       and rivals.turns_left(race.bird(penguin)) < rivals.turns_left((old race).bird(penguin))
@@ -142,6 +143,8 @@ fn play_round(edit race: Race, cup: read Cup?, edit player: Player) {
     race.course.is_passable() and are_rivals_on_time(race, race.round)
   }
 
+  claim race.starting_course == (old race).starting_course
+
   // A limit on the round's number only ends the game if every round counts, and quitting is final.
   claim if succeeds { race.round == (old race).round + 1 }
   claim if not (old race).bird(:you).is_on_course() { race.bird(:you) == (old race).bird(:you) }
@@ -156,10 +159,16 @@ fn play_round(edit race: Race, cup: read Cup?, edit player: Player) {
 }
 
 // In a cup, `cup` has the races before this one.
-fn play_race(take start: Race, cup: read Cup?, edit player: Player) -> Race {
+fn play_race(start: Race, cup: read Cup?, edit player: Player) -> Race {
+  proved require start.is_at_start() and is_fit_to_race(start.course)
+  claim if succeeds {
+    result.is_over() and result.starting_course == start.course and is_fit_to_race(result.course)
+  }
+
   var race = start
   while not race.is_over() {
     invariant race.course.is_passable() and are_rivals_on_time(race, race.round)
+    invariant race.starting_course == start.course
 
     play_round(edit race, cup, edit player)
   }
@@ -181,6 +190,11 @@ fn wait_for_next_race(cup: Cup, edit player: Player) {
 }
 
 fn play_cup(first_seed: Int, slopes: SlopeCount, edit player: Player) {
+  // Each race that's played is counted once, just as it ended.
+  claim before Cup.record(_, race) { last play_race returned race }
+  claim before play_race(_, _, _) { Cup.record.calls.size == play_race.calls.size }
+  claim if succeeds { Cup.record.calls.size == play_race.calls.size }
+
   var cup = Cup.new(first_seed, slopes)
   while not cup.is_complete() and not player.has_quit {
     Console.print("")

@@ -58,6 +58,11 @@ pub type Race {
     }
   }
 
+  // Polish never makes a rock or takes one away, so a second run can use the same starts.
+  claim every square: Square {
+    (@course.at(square) == :rock) == (@starting_course.at(square) == :rock)
+  }
+
   claim every method { @starting_course == old @starting_course }
 
   // Only a move changes the snow.
@@ -75,12 +80,27 @@ pub spec fn is_sound(course: Slope, bird: Bird) -> Bool {
     and (course.at(bird.pose.square) == :sea) == (bird.status is :finished(_))
 }
 
+pub spec fn is_fit_to_race(course: Slope) -> Bool {
+  course.is_passable() and every square in starting_squares { is_on_snow(course, square) }
+}
+
+// Whether nobody has moved yet, and every bird is at rest on one of the starting squares.
+pub spec fn Race.is_at_start(self) -> Bool {
+  @round == 1 and @course == @starting_course and every penguin: Penguin {
+    bird = @bird(penguin)
+    starting_squares.has(bird.start)
+      and bird == Bird { start: bird.start, pose: Pose { square: bird.start } }
+  }
+}
+
 pub fn Race.new(course: Slope, start_order: [Penguin] = rivals_first) -> Race {
   proved require every square in starting_squares { is_on_snow(course, square) }
   claim result.starting_course == course and result.course == course and result.round == 1
   claim every penguin: Penguin {
     result.bird(penguin).status == :racing and result.bird(penguin).stalls == 0
   }
+
+  claim result.is_at_start()
 
   poses = Penguin.all.map(penguin => {
     position = start_order.find(penguin) else panic("a start order has every bird")
@@ -242,8 +262,29 @@ pub fn Race.end_round(edit self) {
   @round += 1
 }
 
+spec fn Race.one_if_beaten_by(self, penguin: Penguin, other: Penguin) -> Int {
+  if @bird(penguin).status is :finished(time)
+      and @bird(other).status is :finished(other_time)
+      and other_time < time {
+    1
+  } else {
+    0
+  }
+}
+
+pub spec fn Race.place_by_the_clock(self, penguin: Penguin) -> Int {
+  1
+    + @one_if_beaten_by(penguin, :pip)
+    + @one_if_beaten_by(penguin, :bruno)
+    + @one_if_beaten_by(penguin, :mako)
+    + @one_if_beaten_by(penguin, :you)
+}
+
 // Birds with the same time share a place. One that hasn't finished has none.
 pub fn Race.place(self, penguin: Penguin) -> Int? {
+  claim (result is none) == (@bird(penguin).status is not :finished(_))
+  claim if result is some(place) { place == @place_by_the_clock(penguin) and 1 <= place <= 4 }
+
   :finished(time) = @bird(penguin).status else return none
   1 + @birds.count(other => other.status is :finished(other_time) and other_time < time)
 }
