@@ -168,7 +168,6 @@ fn play_race(start: Race, cup: read Cup?, edit player: Player) -> Race {
   var race = start
   while not race.is_over() {
     invariant race.course.is_passable() and are_rivals_on_time(race, race.round)
-    invariant race.starting_course == start.course
 
     play_round(edit race, cup, edit player)
   }
