@@ -5,6 +5,7 @@ A penguin race for the terminal. You toboggan down a slope of rocks and drifts a
     stet build
     tmp/main             # a random slope
     tmp/main --seed 7    # the same slope every time
+    tmp/main --cup 3     # a cup: two runs on each of three slopes
 
 ## Playing
 Each round prints the course, with you as `@` and the sea on the right, and then where each of your slides would end, as column,row:
@@ -31,6 +32,26 @@ Type a letter, or the change of velocity as two numbers, such as `1 -1` for `e`.
 
 Pip plans three moves ahead, and Mako four. Bruno plans three, and will go furthest out of his way to polish your next bend. The race ends with a map of everyone's path, and the finishing order.
 
+## The cup
+`--cup N` races N slopes, from 1 to 5: the seed's, then the seed plus 1, and so on. Each slope is raced twice, first on untouched snow, and then on the snow as the first run left it. The first race starts as a single race does. Each later one starts in the reverse of the table's order, with the bird listed last in front and the leader at the back.
+
+The table follows each race:
+
+    Cup after 2 of 4 races
+      1. Bruno  7 points, 42.88 rounds, places 1 3
+      2. Pip    7 points, 43.05 rounds, places 3 1
+      3. Mako   6 points, 43.97 rounds, places 2 2
+      4. You    0 points, places - -
+
+First to fourth earn 5, 3, 2 and 1 points, and birds who share a place each earn its points. Not finishing earns none. On equal points, the lower total time ranks higher, and a bird that has missed a finish has no total and ranks lower. Birds still level share a place, and can win the cup together.
+
+| Type | To |
+|-|-|
+| Enter | start the next race, between races |
+| `table` | see the table so far, which costs no turn |
+| `retire` | give up this race alone, at your turn |
+| `quit` | leave the cup. The rivals finish a race under way, and it's scored. If races then remain, nobody wins. |
+
 ## What's proved
 - **Moves.** A slide is allowed exactly when the ground gives the grip for it, and it stays within the speed limits and doesn't go uphill. A waddle is allowed exactly when the bird is slow and no rock is there.
 - **Distance.** A slide that nothing stops keeps its velocity, apart from the change that was asked for, and goes exactly that far, plus the glide of the square that it starts on. Any other move leaves the bird at rest. A waddle goes exactly the one step that was asked for.
@@ -41,15 +62,18 @@ Pip plans three moves ahead, and Mako four. Bruno plans three, and will go furth
 - **Rivals don't crash by choice.** Every move that the game plays is allowed, and a rival's is never an immediate crash when some allowed move is safe.
 - **Remarks.** A rival's move only earns a remark about polishing your bend if it really changes some snow.
 - **Landing on a rival.** If nothing stops your slide, and the rivals on its last square who aren't dazed all slide off it in the next round, the ground under you is the ground that the menu went by, whatever the others do. The menu takes all other snow as it lies. The letter and the words in its cells are only tested.
-- **Nobody gets stuck.** On every seed's slope, there's a step downhill from every open square. Whatever the player does, each rival reaches the sea, so the game ends after `quit`. The proved limit is a loose one, 1,250 rounds. The results never come while a bird is still racing.
+- **Nobody gets stuck.** On every seed's slope, there's a step downhill from every open square. Whatever the player does, each rival reaches the sea, so a race ends after `quit` or `retire`. The proved limit is a loose one, 1,250 rounds. The results never come while a bird is still racing.
+- **A cup's points.** Each race that's played is counted once, as it ended. A bird's place in it goes by the finishing times, and its points are exactly what its places have earned. A better finish always earns more. The table has every bird, and nobody is above a bird with more points. How equal points are settled, and who wins, are only tested.
+- **A cup's snow.** A second run starts on exactly the snow that the first left. A first run starts on the slope that its number makes, so no polish reaches it.
+- **A cup's races.** Each begins in round 1, with every bird at rest on one of the starting squares, and all of the above holds in it. Which bird gets which square is only tested.
 
-The proofs stop at the race's state, and don't cover what's typed or printed. They're about a game that doesn't panic: indexes and overflow are checked at run time, where the compiler can't rule them out.
+The proofs stop at the state of the race and the cup, and don't cover what's typed or printed. They're about a game that doesn't panic: indexes and overflow are checked at run time, where the compiler can't rule them out.
 
 ## What's only tested
 - The rivals finish about as soon as a waddler would, or sooner, even from odd places and speeds on polished snow. They plan ahead, and set traps.
 - A move that spoils your line gets a remark, and no other does. It's called a detour only when the rival left its own best line. "Your line" is the rival's guess at your next four moves.
 - No two rocks touch only by their corners.
 - The same seed and moves give the same race. The compiler does check that making a slope, choosing a rival's move and playing a move can't use the clock or the machine's random numbers.
-- Reading commands, the reason given for a refusal, the order of turns, that a dazed bird misses just one, exact finishing times, places, and all that's printed.
+- Reading commands, the reason given for a refusal, the order of turns, that a dazed bird misses just one, exact finishing times, the finishing order, a cup's total times and how it ends, and all that's printed.
 
-test/races.py plays 200 races against the built program, and quits partway through about half of them. It referees each move, chart, menu, path and time against test/rules.py, which is a plain version of the rules. Of a rival's remark about polishing your bend, it checks only that the move polished some snow.
+test/races.py plays 200 races against the built program, and quits partway through about half of them. It referees each move, chart, menu, path and time against test/rules.py, which is a plain version of the rules. Of a rival's remark about polishing your bend, it checks only that the move polished some snow. test/cups.py referees 31 cups in the same way, along with each start, each run's snow, each table and the last line.
