@@ -1,7 +1,7 @@
 # Notes
 
 ## Open questions about the spec
-- A second run is on the snow "as the first left it, once every rival was home". If the player is still racing by then, does their later polish count? It does for now, since rule 11 asks for exactly the snow that the run left.
+- With `--easy`, a rival eases off "if it can". What if braking would crash? For now it doesn't ease off when some other move is safe, because of rule 3. When every move would crash, it does ease off, and crashes.
 
 ## Rules that must always hold
 1. A sliding penguin meets every square along its path, so it never skips through a rock.
@@ -16,6 +16,8 @@
 10. In a cup, a bird's points are exactly what its places have earned, with each race counted once, and nobody is listed above a bird with more points.
 11. A second run starts on exactly the snow that the first left, and none of that polish reaches the next slope.
 12. Every rule of a single race holds in each race of a cup, wherever the birds start and however polished the snow is.
+13. A rival eases off only with `--easy`, and only when it's at least 5 columns further downhill than I am, and going at least 2 downhill without glide, while I'm in the race.
+14. Without `--easy`, nothing that a race or a cup prints is touched by that option.
 
 ## Other rules that a player would notice
 - The top speed is 5 downhill and 3 sideways. Glide is on top of that, lasts for one slide, and carries even a bird with no speed.
@@ -24,11 +26,12 @@
 - Birds don't collide. They pass over each other, and may share a square.
 - The starting squares, from front to back, are 6,5, then 4,3, then 2,9, then 0,7. In a single race, and a cup's first, they go to Bruno, Pip, Mako and the player. A cup's later races give them out from the bottom of the table up.
 - Wherever the birds start, each round, Pip, Bruno and Mako move, then the course is printed, and then the player moves.
-- A rival may wait or sidestep, but once three of its moves in a race have gained no ground, it goes downhill whenever it safely can.
+- A rival may wait or sidestep, but once three of its moves in a race have gained no ground, it goes downhill whenever it safely can, unless it eases off.
+- Easing off is the slide that `a` makes, so the rival keeps its sideways speed. It eases off even if that ends in a drift or the sea, or leaves it only crashes on its next turn.
 - A rival may choose a move that leaves it only crashes on its next turn, if that plan scores best.
 - Rivals steer clear of a player who has quit or retired, as of any other bird.
 - A rival's move gets a remark exactly when its polish spoils the player's line. That line is the rival's guess at the player's next four moves, and it's spoiled if holding it would now lose grip, or end in a rock or a drift.
-- The remark is "A detour, just to polish your bend!" when the rival left its own best line to do it, and otherwise "That polished a bend on your line." Its best line is the move that it would choose if it had no spite, so leaving that for an equally good one is a detour too.
+- The remark is "A detour, just to polish your bend!" when the rival left its own best line to do it, and otherwise "That polished a bend on your line." Its best line is the move that it would choose if it had no spite, so leaving that for an equally good one is a detour too. Easing off is never a detour.
 - The menu marks a slide that nothing stops, and that ends on a rival who isn't dazed, with the letter of the last such rival to move. Its forecast takes that square as polished one grade for each of them, up to ice, and all other snow as it lies. Staying put counts as such a slide, even in a drift.
 - A slide polishes each square that it leaves by one grade: drift, fresh, slick, ice. It spares a square where it hops over another bird, but not one that it was sharing.
 - The top, bottom and left edges of the slope count as rock.
@@ -36,6 +39,7 @@
 - Help, a cup's table, a refused move and a line that isn't understood cost no turn. Capitals and extra spaces are ignored.
 - After `quit`, the end of input or a cup's `retire`, the rivals race on, and the player is listed as not finishing.
 - A race's paths begin where the birds started, and are drawn on the snow as that race began.
+- Polish that the player lays after every rival is home reaches the second run too.
 - A cup's race starts with every bird at rest, in round 1, and with no stalls counted against a rival.
 - In a cup's table, a bird that has missed a finish has no total time, and ranks below those on equal points who have one. Birds still level share a place, and are listed as Pip, Bruno, Mako, You. All who share first place at the end win.
 - Between races, only a blank line starts the next, and a line of spaces is blank. Anything but that, `table`, `help` or `quit` only gets the question again, even `retire`.
