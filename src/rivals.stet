@@ -21,7 +21,7 @@ pub table style_of(penguin: Penguin) -> Style? {
 // line to do it.
 pub type Mischief = harmless | in_passing | on_purpose
 
-pub data Choice { move: Move, mischief: Mischief }
+pub data Choice { move: Move, mischief: Mischief, eases_off: Bool = false }
 
 type Option { move: Move, score: Int, sends_wide: Bool }
 
@@ -34,6 +34,11 @@ const shore_bonus = 8
 // A plan can put off a costly move by waiting, and the next plan would do the same, forever. So
 // after this many stalls in a race, a rival goes downhill whenever it safely can.
 const patience = 3
+
+// In an easy game, a rival brakes once it's this many columns ahead of the player, and this fast.
+pub const easing_lead = 5
+pub const easing_speed = 2
+const brake = Move.slide(Nudge { downhill: -1, sideways: 0 })
 
 const all_moves = list_moves()
 
@@ -269,7 +274,14 @@ spec fn must_press_on(bird: Bird) -> Bool {
   bird.status == :racing and bird.stalls >= patience and motion.is_slow(bird.pose.velocity)
 }
 
-pub fn choose(race: Race, penguin: Penguin, style: Style) -> Choice uses nothing {
+fn is_running_away(rival: Pose, player: Bird) -> Bool {
+  player.is_on_course()
+    and rival.square.column - player.pose.square.column >= easing_lead
+    and rival.velocity.downhill >= easing_speed
+}
+
+pub fn choose(race: Race, penguin: Penguin, style: Style, is_easy: Bool = false) -> Choice
+    uses nothing {
   spec pose = race.bird(penguin).pose
   claim terminates
   claim motion.is_allowed(race.course, pose, result.move)
@@ -289,6 +301,11 @@ pub fn choose(race: Race, penguin: Penguin, style: Style) -> Choice uses nothing
 
   bird = race.bird(penguin)
   var moves = candidates(race.course, bird.pose)
+
+  // A brake that crashes is only a candidate if every other move crashes too.
+  if is_easy and is_running_away(bird.pose, race.bird(:you)) and moves.has(brake) {
+    return Choice { ..pick(race, penguin, style, [brake]), eases_off: true }
+  }
 
   spec (column, row) = (pose.square.column, pose.square.row)
   spec step = Move.waddle(Nudge {

@@ -1,4 +1,4 @@
-import ./helpers { pose_at, sketch, slide }
+import ./helpers { pose_at, race_on, sketch, slide }
 import ./terrain
 
 const stand_in = Style { foresight: 3, spite: 0 }
@@ -98,4 +98,84 @@ test "every bird reaches the shore, and crashes only when it has to" {
       expect motion.outcome(race.course, pose, move).ending == :crashed
     }
   })
+}
+
+const eased_off = Choice { move: slide(-1, 0), mischief: :harmless, eases_off: true }
+
+fn easy_choice(race: Race) -> Choice { choose(race, :pip, stand_in, is_easy: true) }
+
+fn expect_usual_choice(race: Race) {
+  expect not easy_choice(race).eases_off and easy_choice(race) == choose(race, :pip, stand_in)
+}
+
+test "an easy rival eases off from 5 columns ahead and 2 downhill, whatever its glide" {
+  (lead, speed) = (each(-5, 4, 5, 6), each(1, 2, 5))
+  race = race_on([each(".", "-", "=").repeat(20)], pose_at(10, 6), pose_at(10 + lead, 0, speed))
+  expect not choose(race, :pip, stand_in).eases_off
+  if lead >= 5 and speed >= 2 {
+    expect easy_choice(race) == eased_off
+  } else {
+    expect_usual_choice(race)
+  }
+}
+
+test "an easy rival eases off for a dazed player, but not for one who has left the race" {
+  var race = race_on([], pose_at(0, 0, 0, -1), pose_at(5, 6, 2))
+  expect race.play(:you, slide(0, 0)).outcome.ending == :crashed
+  expect easy_choice(race) == eased_off
+  race.retire(:you)
+  expect_usual_choice(race)
+}
+
+test "an easy rival doesn't brake into a rock that it can steer around" {
+  var race = race_on([".......#"], pose_at(0, 6), pose_at(5, 0, 3))
+  expect motion.outcome(race.course, race.bird(:pip).pose, brake).ending == :crashed
+  expect_usual_choice(race)
+  expect race.play(:pip, easy_choice(race).move).outcome.ending == :clear
+}
+
+test "an easy rival brakes into a drift, the sea, a dead end or a crash that it can't avoid" {
+  (snow, column, ending) = each(
+    ("......*", 5, motion.Ending.in_drift),
+    ("", 70, :ashore),
+    ("........=#", 5, :clear),
+    (".....=#", 5, :crashed),
+  )
+  var race = race_on([snow], pose_at(0, 6), pose_at(column, 0, 4))
+  expect easy_choice(race) == eased_off
+  expect race.play(:pip, brake).outcome.ending == ending
+}
+
+test "an easy rival that's out of patience still eases off, even if that gains no ground" {
+  var race = race_on(["", "", "", "", "", "", "", "........*"], pose_at(0, 9), pose_at(5, 0))
+  for _ in 0..patience { _ = race.play(:pip, slide(0, 0)) }
+  for move in [slide(0, 1), slide(1, 1), slide(1, 1)] { _ = race.play(:pip, move) }
+  start = race.bird(:pip).pose
+  expect start == pose_at(8, 6, 2, 3)
+  expect motion.outcome(race.course, start, slide(1, 0)).gains_on(start)
+  expect not motion.outcome(race.course, start, brake).gains_on(start)
+  expect easy_choice(race) == eased_off
+}
+
+test "easing off is remarked on when it spoils the player's line, but never as a detour" {
+  set_time_limit(120s)
+  var seen = List<Mischief>()
+  for seed in 1..=6 {
+    watch_race(seed, (race, penguin, usual) => {
+      style = style_of(penguin) else return
+      choice = choose(race, penguin, style, is_easy: true)
+      if not choice.eases_off {
+        expect choice == usual
+        return
+      }
+
+      var after = copy race
+      _ = after.play(penguin, choice.move)
+      spoils = goes_wide(after.course, race.bird(:you).pose, expected_line(race))
+      expect choice.mischief == if spoils { :in_passing } else { :harmless }
+      seen.push_unique(choice.mischief)
+    })
+  }
+
+  expect seen.size == 2
 }
