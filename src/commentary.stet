@@ -1,7 +1,7 @@
 // The words that explain the game, and say what each bird has just done.
 import ./motion { top_sideways_speed, top_speed, waddling_speed }
 import ./race { Leg, Penguin }
-import ./rivals { Mischief }
+import ./rivals { Mischief, easing_lead, easing_speed }
 
 pub const help: Text = """
   Race Pip (P), Bruno (B) and Mako (M) to the sea on the right. You are @.
@@ -25,6 +25,12 @@ pub const help: Text = """
   In the menu, "then CRASH" means that no move would be safe on your next turn.
   A letter after the square, as in "17,5 M ice", is a rival that you'd land on.
   It moves before you do, so the forecast counts on it polishing that square.
+  """
+
+pub const easy_help: Text = """
+  While you're in the race, a rival eases off if it's at least {easing_lead} columns ahead
+  of you, and going at least {easing_speed} downhill, not counting glide. It brakes as your
+  "a" does, unless that would crash and another move wouldn't.
   """
 
 pub const cup_help: Text = """
@@ -57,5 +63,7 @@ pub table aside(mischief: Mischief) -> Str {
   :in_passing => " That polished a bend on your line."
   :on_purpose => " A detour, just to polish your bend!"
 }
+
+pub fn eased_off(penguin: Penguin) -> Text { "{penguin.title} looked back, and eased off." }
 
 pub fn dazed(penguin: Penguin) -> Text { "{penguin.title} saw stars, and missed a turn." }

@@ -1,4 +1,4 @@
-// belly-race [--seed N] [--cup N]
+// belly-race [--seed N] [--cup N] [--easy]
 //
 // Only this module reads and prints. The others take values and return values.
 import cli
@@ -21,14 +21,15 @@ const random_seeds = 100_000
 data Options {
   seed: Int?,        // choose the slope, which is otherwise random
   cup: SlopeCount?,  // race a cup for points: two runs on each of N slopes, from 1 to 5
+  easy: Bool,        // a gentler game: a rival who is well ahead of you eases off
 }
   where not (seed is some(first) and cup is some(slopes) and not has_seeds(first, slopes)),
     "--seed is too large for that many slopes"
 
-Options is cli.Cli { seed as "--seed N", cup as "--cup N" }
+Options is cli.Cli { seed as "--seed N", cup as "--cup N", easy as "--easy" }
 
 // The person at the keyboard, who has quit once they've typed that, or their input has ended.
-type Player { input: io.Reader, has_quit: Bool = false }
+type Player { input: io.Reader, has_easy_rivals: Bool = false, has_quit: Bool = false }
 
 // This is only what the proof needs. A rival usually takes about 18 rounds.
 const last_round = 1250
@@ -74,8 +75,9 @@ fn Player.ask(edit self, question: Str) -> Command? {
   command
 }
 
-fn print_help(in_cup: Bool) {
+fn print_help(in_cup: Bool, is_easy: Bool) {
   Console.print(commentary.help)
+  if is_easy { Console.print("\n{commentary.easy_help}") }
   if in_cup { Console.print("\n{commentary.cup_help}") }
 }
 
@@ -88,7 +90,7 @@ fn ask_for_move(race: Race, cup: read Cup?, edit player: Player) -> Move? {
       some(:retire) if cup is not none => return none
       some(:show_table) if cup is some(so_far) => print_lines(scoreboard.cup_table(so_far))
       some(:help) => {
-        print_help(in_cup: cup is not none)
+        print_help(in_cup: cup is not none, is_easy: player.has_easy_rivals)
         print_lines(view.course(race) + view.menu(race))
       }
       some(:play(move)) => {
@@ -115,7 +117,8 @@ fn take_turn(edit race: Race, penguin: Penguin, cup: read Cup?, edit player: Pla
     race.recover(penguin)
     Console.print(commentary.dazed(penguin))
   } else if rivals.style_of(penguin) is some(style) {
-    choice = rivals.choose(race, penguin, style)
+    choice = rivals.choose(race, penguin, style, is_easy: player.has_easy_rivals)
+    if choice.eases_off { Console.print(commentary.eased_off(penguin)) }
     leg = race.play(penguin, choice.move)
     Console.print(commentary.describe(penguin, leg) + commentary.aside(choice.mischief))
   } else if ask_for_move(race, cup, edit player) is some(move) {
@@ -182,7 +185,7 @@ fn wait_for_next_race(cup: Cup, edit player: Player) {
     match player.ask("Next race? (Enter, table, help or quit)") {
       some(:blank) => return
       some(:show_table) => print_lines(scoreboard.cup_table(cup))
-      some(:help) => print_help(in_cup: true)
+      some(:help) => print_help(in_cup: true, is_easy: player.has_easy_rivals)
       none | some(:quit | :retire | :play(_)) => {}
     }
   }
@@ -210,10 +213,11 @@ fn play_cup(first_seed: Int, slopes: SlopeCount, edit player: Player) {
 fn main() -> u8 {
   options = cli.read<Options>("belly-race") catch e { return cli.report(e) }
   seed = options.seed else Random.below(random_seeds)
-  Console.print("BELLY RACE TO SHORE, on slope {seed}\n")
-  print_help(in_cup: options.cup is not none)
+  level = if options.easy { ", with easy rivals" } else { "" }
+  Console.print("BELLY RACE TO SHORE, on slope {seed}{level}\n")
+  print_help(in_cup: options.cup is not none, is_easy: options.easy)
 
-  var player = Player { input: io.stdin() }
+  var player = Player { input: io.stdin(), has_easy_rivals: options.easy }
   {
     if options.cup is some(slopes) {
       play_cup(seed, slopes, edit player)

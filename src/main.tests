@@ -356,6 +356,122 @@ test "a random cup names the seed that repeats it" with scenarios {
   })
 }
 
+// Returns what's printed in one round of a race.
+fn round_of(output: Str, round: Int) -> Text {
+  from_last(output, "Round {round}\n").cut_text("\nRound ").0
+}
+
+// Lists the round of each time that a rival eases off.
+fn easing_rounds(output: Str) -> List<Int> {
+  var rounds = List<Int>()
+  for round, text in output.split_text("\nRound ").list() {
+    rounds.grow_by(text.count("eased off"), round)
+  }
+
+  rounds
+}
+
+test "easy rivals ease off from exactly 5 columns ahead, until the player quits" with scenarios {
+  with_game(() => {
+    output = play_words("--easy --seed 7", "s s s quit")
+    expect output.lines()[0] == "BELLY RACE TO SHORE, on slope 7, with easy rivals"
+    expect round_of(output, 3).starts_with("""
+      Round 3
+      Pip looked back, and eased off.
+      Pip slid to 8,3.
+      Bruno looked back, and eased off.
+      Bruno slid to 10,3.
+      Mako looked back, and eased off.
+      Mako slid to 6,9.\n
+      """)
+    expect easing_rounds(output) == [3, 3, 3]
+  })
+}
+
+test "an easy rival that's only 4 columns ahead doesn't ease off" with scenarios {
+  with_game(() => {
+    output = play_words("--easy --seed 7", "d d d quit")
+    expect round_of(output, 3).starts_with("""
+      Round 3
+      Pip slid to 10,2.
+      Bruno looked back, and eased off.
+      Bruno slid to 10,3.
+      Mako slid to 8,8.\n
+      """)
+    expect output.lines().last_items(4) == [
+      "  1. Mako   16.10 rounds",
+      "  2. Pip    22.75 rounds",
+      "  3. Bruno  26.10 rounds",
+      "  -  You    did not finish",
+    ]
+  })
+}
+
+test "the player can crash, and still beat easy rivals" with scenarios {
+  with_game(() => {
+    output = play_words("--easy --seed 14", "e d c d d s s x a d d d s w d e x")
+    expect round_of(output, 9).contains("You hit a rock")
+    expect round_of(output, 3).contains("Bruno looked back")
+    expect easing_rounds(output) == [3, 11, 11, 11, 12, 12, 12, 13, 13, 13, 14, 14, 14]
+    expect round_of(output, 12).contains("\nPip slid to 51,6. That polished a bend on your line.\n")
+    expect output.lines().last_items(5) == [
+      "Finishing order",
+      "  1. You    17.90 rounds",
+      "  2. Mako   18.30 rounds",
+      "  3. Bruno  18.50 rounds",
+      "  4. Pip    19.62 rounds",
+    ]
+  })
+}
+
+test "easy rivals race as usual if the player quits at once" with scenarios {
+  with_game(() => {
+    output = play_words("--easy --seed 14", "quit")
+    expect easing_rounds(output) == []
+    expect output.lines().last_items(4)[..3]
+      == ["  1. Bruno  15.30 rounds", "  1. Mako   15.30 rounds", "  3. Pip    15.50 rounds"]
+    expect from_last(output, "Round 1\n") == from_last(play_words("--seed 14", "quit"), "Round 1\n")
+  })
+}
+
+test "the rivals are easy in every race of a cup" with scenarios {
+  with_game(() => {
+    output = play_words(
+      "--easy --cup 1 --seed 9",
+      "e d c d d s s s x w s s s s q d Enter d d e e s c d w d d d s s s s",
+    )
+    expect output.contains("second run\nStart: Pip 6,5, Bruno 4,3, You 2,9, Mako 0,7\n")
+    expect output.split_text("Race 2 of 2").map(run => run.count("eased off")) == [1, 5]
+    expect output.lines().last_items(6) == [
+      "Cup after 2 of 2 races",
+      "  1. Mako   10 points, 29.74 rounds, places 1 1",
+      "  2. You    6 points, 30.17 rounds, places 2 2",
+      "  3. Pip    3 points, 31.85 rounds, places 4 3",
+      "  4. Bruno  3 points, 33.51 rounds, places 3 4",
+      "Mako won the cup!",
+    ]
+  })
+}
+
+test "with --easy, every help says when a rival eases off" with scenarios {
+  (options, words, helps) = each(("", "help", 2), ("--cup 1", "help retire help", 3))
+  with_game(() => {
+    output = play_words("--easy --seed {Int.min_value()} {options}", words)
+    for topic in ["eases off if it's at least 5 columns ahead", "at least 2 downhill"] {
+      expect output.count(topic) == helps
+    }
+  })
+}
+
+test "without --easy, nobody eases off, and the help doesn't speak of it" with scenarios {
+  (options, words) = each(("", "s s s quit"), ("", "help"), ("--cup 1", "s s s help retire help"))
+  with_game(() => {
+    output = play_words("--seed 7 {options}", words)
+    expect output.lines()[0] == "BELLY RACE TO SHORE, on slope 7"
+    expect not output.lower_ascii().contains("eas")
+  })
+}
+
 // Plays the game's own rounds from these poses. There's no input, so the player quits at once.
 fn expect_rivals_to_finish(course: Slope, poses: [Pose]) {
   with Stdin = FakeStdin.new([]), Fs, Disk, FileInfo, FileControl = FakeDisk.new() {

@@ -10,3 +10,5 @@ grep -q 'on slope 7$' first
 "$PROGRAM" --help > help
 grep -q -- '--seed N' help
 grep -q -- '--cup N' help
+grep -q -- '--easy .*eases off' help
+test -z "$(awk 'length > 80' help)"
