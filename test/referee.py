@@ -142,10 +142,10 @@ def untouched_snow(lines):
 
 
 class Referee:
-    def __init__(self, lines, typed):
+    def __init__(self, lines, typed, easy=False):
         first = next(at for at, line in enumerate(lines) if re.match(r"Round 1|Race 1 of", line))
         self.lines, self.typed = deque(lines[first - 1 :]), deque(typed)
-        self.table, self.has_quit = None, False
+        self.table, self.has_quit, self.easy = None, False, easy
 
     def read(self, count):
         return [self.lines.popleft() for _ in range(count)]
@@ -167,19 +167,31 @@ class Referee:
         met[status] += 1
 
     def rival_turn(self, name):
-        printed, races = self.lines.popleft(), []
+        eased = self.lines[0] == f"{name} looked back, and eased off."
+        printed, races = self.read(1 + eased)[-1], []
+        assert not (eased and "detour" in printed), printed
         line, remarked = ASIDE.subn("", printed)
         for race in self.races:
             # It may crash only if it has no safe move.
             legs = allowed_legs(race.snow, race.birds[name])
             legs = [leg for leg in legs if leg.ending != "crash"] or legs
+
+            # An easy rival eases off exactly when it's well ahead and may brake.
+            is_due = self.easy and race.is_well_ahead(name)
+            brake = attempt(race.snow, race.birds[name], ("slide", NUDGES["a"]))
+            if eased != (is_due and brake in legs):
+                continue
+            met["unsafe to ease off"] += is_due and not eased
+            legs = [brake] if eased else legs
             played = [race.play(name, leg, self.round) for leg in legs if remark(name, leg) == line]
 
             # It's said to have polished a bend only if it polished some snow.
             races += [after for after in played if not remarked or after.snow != race.snow]
         self.keep(races, printed)
         met["polished bend"] += remarked
-        met["rival", races[0].birds[name].legs[-1].ending] += 1
+        met["eased off" if eased else "rival", races[0].birds[name].legs[-1].ending] += 1
+        met["eased off", self.status("You")] += eased
+        met["eased off", "polished bend"] += eased and remarked
 
     def answer(self, question):
         """Returns the first line typed that wasn't a request for the table."""
@@ -299,11 +311,12 @@ def answer(question, cells, in_cup, rng):
     return choose(cells, "waddle" in question, rng)
 
 
-def play(seed, quit_after, slopes=None, script=()):
+def play(seed, quit_after, slopes=None, script=(), easy=False):
     """Returns the lines that the game printed, and those that were typed."""
     rng, cells, lines, typed = random.Random(seed), {}, [], []
     command, pipe = [os.environ["PROGRAM"], "--seed", str(seed)], subprocess.PIPE
     command += ["--cup", str(slopes)] if slopes else []
+    command += ["--easy"] if easy else []
     with subprocess.Popen(command, stdin=pipe, stdout=pipe, text=True) as game:
         for line in game.stdout:
             line = line.rstrip("\n")

@@ -94,6 +94,12 @@ class Race(NamedTuple):
     def times(self):
         return {name: bird.time for name, bird in self.birds.items() if bird.status == "finished"}
 
+    def is_well_ahead(self, name):
+        """Whether an easy rival should ease off, if it can."""
+        rival, you = self.birds[name], self.birds["You"]
+        lead = rival.square[0] - you.square[0]
+        return lead >= 5 and rival.velocity[0] >= 2 and you.status in ("racing", "dazed")
+
     def play(self, name, leg, round_number):
         rows, bird = [list(row) for row in self.snow], self.birds[name]
         hopped = {other.square for other in self.birds.values()} - {bird.square}
