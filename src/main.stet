@@ -63,6 +63,18 @@ claim before Race.play(race, penguin, move) {
     }
 }
 
+// The rivals are easy exactly when the command line asks for that, in every race.
+claim before rivals.choose(_, _, _, is_easy) {
+  any cli.read<Options>(_, _, _, _, _) returned options { is_easy == options.easy }
+}
+
+// A rival plays the move that it has just chosen, so `choose`'s claims hold of the game itself.
+claim before Race.play(race, penguin, move) {
+  if penguin != :you {
+    last rivals.choose(race, penguin, _, _) returned choice and choice.move == move
+  }
+}
+
 fn print_lines(lines: [Text]) {
   for line in lines { Console.print(line) }
 }

@@ -168,6 +168,12 @@ fn candidates(course: Slope, pose: Pose) -> List<Move> {
 
   claim every move in result { motion.is_allowed(course, pose, move) }
   claim every move: Move {
+    if motion.is_allowed(course, pose, move) and not result.has(move) {
+      every other in result { is_safe(course, pose, other) }
+    }
+  }
+
+  claim every move: Move {
     if is_safe(course, pose, move) { result.has(move) }
   }
 
@@ -192,8 +198,8 @@ fn candidates(course: Slope, pose: Pose) -> List<Move> {
       if motion.is_allowed(course, pose, tried) { motion.outcome(course, pose, tried) returns _ }
     }
 
-    invariant if safe.is_empty() and crashes.is_empty() {
-      every tried in all_moves[..at] { not motion.is_allowed(course, pose, tried) }
+    invariant every tried in all_moves[..at] {
+      if motion.is_allowed(course, pose, tried) { safe.has(tried) or crashes.has(tried) }
     }
 
     invariant if safe.is_empty() {
@@ -260,6 +266,7 @@ fn pick(race: Race, penguin: Penguin, style: Style, moves: [Move]) -> Choice {
   proved require not moves.is_empty()
   claim moves.has(result.move)
   claim if result.mischief != :harmless { changes_snow(race, penguin, result.move) }
+  claim not result.eases_off and if moves.size == 1 { result.mischief != :on_purpose }
 
   player_line = expected_line(race)
   options = moves.map(move => weigh(race, penguin, style, move, player_line))
@@ -280,6 +287,14 @@ fn is_running_away(rival: Pose, player: Bird) -> Bool {
     and rival.velocity.downhill >= easing_speed
 }
 
+// This repeats the numbers on purpose, so that a slip in a constant is caught.
+spec fn is_well_ahead(race: Race, penguin: Penguin) -> Bool {
+  Pose { square, velocity } = race.bird(penguin).pose
+  race.bird(:you).status is :racing | :dazed
+    and square.column >= race.bird(:you).pose.square.column + 5
+    and velocity.downhill >= 2
+}
+
 pub fn choose(race: Race, penguin: Penguin, style: Style, is_easy: Bool = false) -> Choice
     uses nothing {
   spec pose = race.bird(penguin).pose
@@ -293,6 +308,19 @@ pub fn choose(race: Race, penguin: Penguin, style: Style, is_easy: Bool = false)
 
   // It's only said to have polished the player's bend if it really does polish some snow.
   claim if result.mischief != :harmless { changes_snow(race, penguin, result.move) }
+
+  // An easy rival that's well ahead eases off, unless that would crash and another move wouldn't.
+  spec straight_brake = Move.slide(Nudge { downhill: -1, sideways: 0 })
+  claim if result.eases_off {
+    is_easy
+      and is_well_ahead(race, penguin)
+      and result.move == straight_brake
+      and result.mischief != :on_purpose
+  }
+
+  claim if is_easy and is_well_ahead(race, penguin) and not result.eases_off {
+    not is_safe(race.course, pose, straight_brake) and is_safe(race.course, pose, result.move)
+  }
 
   // One that's out of patience, and slow enough to waddle, never fails to go downhill.
   claim if race.course.is_passable() and must_press_on(race.bird(penguin)) {
