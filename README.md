@@ -6,6 +6,7 @@ A penguin race for the terminal. You toboggan down a slope of rocks and drifts a
     tmp/main             # a random slope
     tmp/main --seed 7    # the same slope every time
     tmp/main --cup 3     # a cup: two runs on each of three slopes
+    tmp/main --easy      # a gentler game to learn on
 
 ## Playing
 Each round prints the course, with you as `@` and the sea on the right, and then where each of your slides would end, as column,row:
@@ -31,6 +32,14 @@ Type a letter, or the change of velocity as two numbers, such as `1 -1` for `e`.
 | `#` | rock | You stop short of it, and miss a turn. |
 
 Pip plans three moves ahead, and Mako four. Bruno plans three, and will go furthest out of his way to polish your next bend. The race ends with a map of everyone's path, and the finishing order.
+
+## Easy rivals
+With `--easy`, a rival eases off if, as its turn begins, it's at least 5 columns further downhill than you, and going at least 2 downhill, not counting glide. You have to be in the race: being dazed counts, but not having quit or retired.
+
+    Pip looked back, and eased off.
+    Pip slid to 8,3.
+
+It brakes in a straight line, as your `a` does, and that slide polishes the snow like any other. But if braking would crash and another move wouldn't, it plans its move as usual. With `--cup`, the rivals are easy in every race, and the points are the same.
 
 ## The cup
 `--cup N` races N slopes, from 1 to 5: the seed's, then the seed plus 1, and so on. Each slope is raced twice, first on untouched snow, and then on the snow as the first run left it. The first race starts as a single race does. Each later one starts in the reverse of the table's order, with the bird listed last in front and the leader at the back.
@@ -60,6 +69,7 @@ First to fourth earn 5, 3, 2 and 1 points, and birds who share a place each earn
 - **Polish.** From fresh or slick snow that's been polished once more, the same slide goes one square further, if nothing stops either. The bird loses a way to steer, and gains none.
 - **Other birds.** A move, a missed turn or quitting leaves the other birds just as they were. A crash leaves the bird dazed, and a finishing time falls in the round in which it reached the sea.
 - **Rivals don't crash by choice.** Every move that the game plays is allowed, and a rival's is never an immediate crash when some allowed move is safe.
+- **Easing off.** A rival eases off exactly when you gave `--easy`, you're in the race, and it's that far ahead and that fast, unless braking would crash and another move wouldn't. The move that it then plays is the straight brake, and never counts as a detour. All the other rules here hold with `--easy` too.
 - **Remarks.** A rival's move only earns a remark about polishing your bend if it really changes some snow.
 - **Landing on a rival.** If nothing stops your slide, and the rivals on its last square who aren't dazed all slide off it in the next round, the ground under you is the ground that the menu went by, whatever the others do. The menu takes all other snow as it lies. The letter and the words in its cells are only tested.
 - **Nobody gets stuck.** On every seed's slope, there's a step downhill from every open square. Whatever the player does, each rival reaches the sea, so a race ends after `quit` or `retire`. The proved limit is a loose one, 1,250 rounds. The results never come while a bird is still racing.
@@ -70,10 +80,11 @@ First to fourth earn 5, 3, 2 and 1 points, and birds who share a place each earn
 The proofs stop at the state of the race and the cup, and don't cover what's typed or printed. They're about a game that doesn't panic: indexes and overflow are checked at run time, where the compiler can't rule them out.
 
 ## What's only tested
-- The rivals finish about as soon as a waddler would, or sooner, even from odd places and speeds on polished snow. They plan ahead, and set traps.
+- Without `--easy`, the rivals finish about as soon as a waddler would, or sooner, even from odd places and speeds on polished snow. They plan ahead, and set traps.
 - A move that spoils your line gets a remark, and no other does. It's called a detour only when the rival left its own best line. "Your line" is the rival's guess at your next four moves.
+- An easy rival that doesn't ease off chooses the move that it would without `--easy`.
 - No two rocks touch only by their corners.
 - The same seed and moves give the same race. The compiler does check that making a slope, choosing a rival's move and playing a move can't use the clock or the machine's random numbers.
 - Reading commands, the reason given for a refusal, the order of turns, that a dazed bird misses just one, exact finishing times, the finishing order, a cup's total times and how it ends, and all that's printed.
 
-test/races.py plays 200 races against the built program, and quits partway through about half of them. It referees each move, chart, menu, path and time against test/rules.py, which is a plain version of the rules. Of a rival's remark about polishing your bend, it checks only that the move polished some snow. test/cups.py referees 31 cups in the same way, along with each start, each run's snow, each table and the last line.
+test/races.py plays 200 races against the built program, and quits partway through about half of them. It referees each move, chart, menu, path and time against test/rules.py, which is a plain version of the rules. Of a rival's remark about polishing your bend, it checks only that the move polished some snow. test/cups.py referees 31 cups in the same way, along with each start, each run's snow, each table and the last line. test/easy.py referees 51 races and 5 cups with `--easy`, and checks at each rival's turn whether it should have eased off.
