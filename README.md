@@ -62,22 +62,22 @@ First to fourth earn 5, 3, 2 and 1 points, and birds who share a place each earn
 | `quit` | leave the cup. The rivals finish a race under way, and it's scored. If races then remain, nobody wins. |
 
 ## What's proved
-- **Moves.** A slide is allowed exactly when the ground gives the grip for it, and it stays within the speed limits and doesn't go uphill. A waddle is allowed exactly when the bird is slow and no rock is there.
-- **Distance.** A slide that nothing stops keeps its velocity, apart from the change that was asked for, and goes exactly that far, plus the glide of the square that it starts on. Any other move leaves the bird at rest. A waddle goes exactly the one step that was asked for.
+These rules hold in a single race and in each race of a cup, with or without `--easy`. The proofs are about the game's own record of the birds and the snow. Reading your options and commands is only tested, and so is all that's printed, including the menu and the cup's table. The proofs also assume that the game doesn't panic: indexes and overflow are checked at run time, where the compiler can't rule them out.
+
+- **Moves.** A slide is allowed exactly when the ground gives the grip for it, and the new speed is from 0 to 5 downhill and at most 3 sideways. A waddle is allowed exactly when neither speed is above 1, and no rock is in the way. Only allowed moves are played.
+- **Distance.** A slide that nothing stops keeps its velocity, apart from the change that was asked for. It goes exactly that far, plus the glide of the square that it starts on. A waddle goes exactly the one step that was asked for. After a waddle, or a slide that's stopped, the bird is at rest.
 - **Paths.** A slide meets every square that its straight line passes through, once each and in order, up to where it stops. It stops in the first drift or sea, or just short of the first rock, and for nothing else. No bird is ever inside a rock.
 - **Snow.** A slide polishes each square that it leaves by exactly one grade, up to ice, apart from one where it hops over another bird. Snow that no bird has slid on stays as it was at the start, and no move adds or removes a rock.
-- **Polish.** From fresh or slick snow that's been polished once more, the same slide goes one square further, if nothing stops either. The bird loses a way to steer, and gains none.
-- **Other birds.** A move, a missed turn or quitting leaves the other birds just as they were. A crash leaves the bird dazed, and a finishing time falls in the round in which it reached the sea.
-- **Rivals don't crash by choice.** Every move that the game plays is allowed, and a rival's is never an immediate crash when some allowed move is safe.
-- **Easing off.** A rival eases off exactly when you gave `--easy`, you're in the race, and it's that far ahead and that fast, unless braking would crash and another move wouldn't. The move that it then plays is the straight brake, and never counts as a detour. All the other rules here hold with `--easy` too.
-- **Remarks.** A rival's move only earns a remark about polishing your bend if it really changes some snow.
-- **Landing on a rival.** If nothing stops your slide, and the rivals on its last square who aren't dazed all slide off it in the next round, the ground under you is the ground that the menu went by, whatever the others do. The menu takes all other snow as it lies. The letter and the words in its cells are only tested.
-- **Nobody gets stuck.** On every seed's slope, there's a step downhill from every open square. Whatever the player does, each rival reaches the sea, so a race ends after `quit` or `retire`. The proved limit is a loose one, 1,250 rounds. The results never come while a bird is still racing.
-- **A cup's points.** Each race that's played is counted once, as it ended. A bird's place in it goes by the finishing times, and its points are exactly what its places have earned. A better finish always earns more. The table has every bird, and nobody is above a bird with more points. How equal points are settled, and who wins, are only tested.
-- **A cup's snow.** A second run starts on exactly the snow that the first left. A first run starts on the slope that its number makes, so no polish reaches it.
-- **A cup's races.** Each begins in round 1, with every bird at rest on one of the starting squares, and all of the above holds in it. Which bird gets which square is only tested.
-
-The proofs stop at the state of the race and the cup, and don't cover what's typed or printed. They're about a game that doesn't panic: indexes and overflow are checked at run time, where the compiler can't rule them out.
+- **Polish.** Polish fresh or slick snow once, and the same slide from it goes one square further, unless something stops it. The bird loses a way to steer, and gains none.
+- **Turns.** A move, a missed turn or quitting leaves the other birds just as they were. A crash leaves the bird dazed. A bird's finishing time falls in the round in which it reached the sea.
+- **Rivals don't crash by choice.** A rival's move is never an immediate crash when some allowed move is safe.
+- **Easing off.** A rival eases off exactly when you gave `--easy`, you're in the race, and it's at least 5 columns ahead and going at least 2 downhill. The one exception is when braking would crash and another move wouldn't. It eases off by braking in a straight line, which never counts as a detour.
+- **Remarks.** A rival's move earns a remark about polishing your bend only if it really changes some snow.
+- **Landing on a rival.** Say that your slide ends on some rivals, and nothing stopped it. If those who aren't dazed all slide off in the next round, the square is polished one grade for each, up to ice, whatever the others do. The game's forecast of that ground is proved to be right. That the menu goes by this forecast is only tested, and so is its "then CRASH".
+- **Nobody gets stuck.** On every seed's slope, there's a step downhill from every open square, though you may have to slow down and waddle to take it. Whatever you do, each rival reaches the sea within 1,250 rounds, which is a very loose limit. So a race ends after you quit or retire, and the results never come while a bird is still racing.
+- **A cup's points.** Each race that's played is counted once, as it ended. A bird's points are exactly what its finishing times have earned, and a better finish always earns more. The table has every bird, and nobody is above a bird with more points. The places shown beside the points are only tested, as are each bird's rank, how equal points are settled, and who wins.
+- **A cup's snow.** A second run starts on exactly the snow that the first left. A first run is on a newly made slope, so no polish reaches it.
+- **A cup's starts.** Each race begins in round 1, with every bird at rest on one of the starting squares. Which bird gets which square is only tested.
 
 ## What's only tested
 - Without `--easy`, the rivals finish about as soon as a waddler would, or sooner, even from odd places and speeds on polished snow. They plan ahead, and set traps.
@@ -85,6 +85,7 @@ The proofs stop at the state of the race and the cup, and don't cover what's typ
 - An easy rival that doesn't ease off chooses the move that it would without `--easy`.
 - No two rocks touch only by their corners.
 - The same seed and moves give the same race. The compiler does check that making a slope, choosing a rival's move and playing a move can't use the clock or the machine's random numbers.
-- Reading commands, the reason given for a refusal, the order of turns, that a dazed bird misses just one, exact finishing times, the finishing order, a cup's total times and how it ends, and all that's printed.
+- The reason given for a refusal, the order of turns, that a dazed bird misses just one, exact finishing times, and the finishing order.
+- That a cup begins on your seed's slope, its total times, and how it ends.
 
 test/races.py plays 200 races against the built program, and quits partway through about half of them. It referees each move, chart, menu, path and time against test/rules.py, which is a plain version of the rules. Of a rival's remark about polishing your bend, it checks only that the move polished some snow. test/cups.py referees 31 cups in the same way, along with each start, each run's snow, each table and the last line. test/easy.py referees 51 races and 5 cups with `--easy`, and checks at each rival's turn whether it should have eased off.
