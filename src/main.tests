@@ -151,10 +151,11 @@ test "a player who keeps typing letters gets a race that repeats exactly" (
   })
 }
 
-// Types these words, one to a line, with "Enter" for a blank one. Returns what the game printed.
+// Types these words, one to a line, with "Enter" for a blank one, and a waddle's letter beside it.
+// Returns what the game printed.
 fn play_words(options: Str, words: Str) -> Text {
   input = words.words().map(word => "{word.trim_prefix("Enter")}\n").join("")
-  game = run_command(options, input: input)
+  game = run_command(options, input: input.replace("waddle\n", "waddle "))
   expect game.exit_code == 0 and game.stderr == ""
   expect game.stdout.lines().all(line => line.size <= 80)
   game.stdout
@@ -469,6 +470,51 @@ test "without --easy, nobody eases off, and the help doesn't speak of it" with s
     output = play_words("--seed 7 {options}", words)
     expect output.lines()[0] == "BELLY RACE TO SHORE, on slope 7"
     expect not output.lower_ascii().contains("eas")
+  })
+}
+
+// Returns the last menu that was printed, up to its prompt.
+fn last_menu(output: Str) -> Text { from_last(output, "You are at").cut_text("\nYour move?").0 }
+
+test "when no slide is safe, the menu ends with the waddles that go downhill" with scenarios {
+  (options, words, place, waddles) = each(
+    ("--seed 293", "d e c e d x w", "24,4 on ice", "waddle c"),
+    ("--cup 1 --seed 293", "d e c e d x w", "24,4 on ice", "waddle c"),
+    ("--easy --seed 490", "c d w d w d a e", "22,6 on ice", "waddle e, waddle d, waddle c"),
+    ("--seed 255", "e d d z a", "10,4 on slick snow", "waddle c"),
+  )
+  with_game(() => {
+    menu = last_menu(play_words(options, words))
+    expect menu.starts_with("You are at {place}")
+    expect menu.lines()[5..] == ["No slide is safe, but you can step downhill: {waddles}"]
+  })
+}
+
+test "help repeats the way out, and a refused move doesn't" with scenarios {
+  with_game(() => {
+    round = round_of(play_words("--seed 293", "d e c e d x w help waddle e waddle c"), 9)
+    prompt = "Your move? (a letter, waddle and a letter, help or quit)"
+    ending = """
+      south +1   z: (no grip)           x: (no grip)           c: (no grip)
+      No slide is safe, but you can step downhill: waddle c
+      {prompt}
+      """
+    expect round.count(ending) == 2
+    expect round.ends_with("{ending}\nThere's a rock in the way.\n{prompt}\nYou waddled to 25,5.\n")
+  })
+}
+
+test "the menu names no waddle when a slide is safe, or the player is too fast" with scenarios {
+  (seed, words, place, cell, crashes) = each(
+    (293, "d e c e d x w waddle c", "25,5", "s: 27,5 slick", 0),
+    (255, "e d d z a waddle c", "11,5", "x: 12,6 slick", 3),
+    (2441, "e c c c e q", "19,10", "going 4 downhill", 9),
+    (559, "d c d d w", "15,10", "q: 18,9 B then CRASH", 8),
+  )
+  with_game(() => {
+    menu = last_menu(play_words("--seed {seed}", words))
+    expect menu.starts_with("You are at {place}") and menu.contains(cell)
+    expect menu.count(": CRASH") == crashes and menu.lines().size == 5
   })
 }
 
