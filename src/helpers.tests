@@ -1,4 +1,5 @@
 // Short ways to set a scene in a test.
+import random
 import ./grid { Square }
 import ./motion { Move, Nudge, Pose, Unit, Velocity }
 import ./race { Penguin, Race }
@@ -15,6 +16,23 @@ pub fn sketch(rows: [Str]) -> Slope {
   }
 
   course
+}
+
+pub fn snow_squares(course: Slope) -> List<Square> {
+  var snow = List<Square>()
+  for column in 0..slope.length {
+    for row in 0..slope.width {
+      if course.columns[column][row] != :rock { snow.push(Square { column, row }) }
+    }
+  }
+
+  snow
+}
+
+// Leaves the snow anywhere from untouched to mostly ice.
+pub fn polish_at_random(edit course: Slope, edit rng: random.Rng) {
+  snow = snow_squares(course)
+  for _ in 0..rng.below(5) { course.polish(rng.sample(snow, snow.size / 2), []) }
 }
 
 pub fn pose_at(column: Int, row: Int, downhill: Int = 0, sideways: Int = 0) -> Pose {

@@ -2,8 +2,7 @@
 import random
 import system { FakeDisk, FakeStdin }
 import server/scenarios { becomes_true, run_command, start_command }
-import ./helpers { pose_at }
-import ./grid { Square }
+import ./helpers { polish_at_random, pose_at, snow_squares }
 import ./motion { Pose }
 import ./slope { Slope }
 
@@ -544,14 +543,9 @@ test "a rival doesn't wait forever behind a player who quit on its only way down
 
 test "the rivals finish from any places and speeds, however the snow is polished" (seed: Int) {
   set_time_limit(120s)
-  var course = terrain.generate(seed), rng = random.new(seed), snow = List<Square>()
-  for column in 0..slope.length {
-    for row in 0..slope.width {
-      if course.columns[column][row] != :rock { snow.push(Square { column, row }) }
-    }
-  }
-
-  for _ in 0..rng.below(5) { course.polish(rng.sample(snow, snow.size / 2), []) }
+  var course = terrain.generate(seed), rng = random.new(seed)
+  polish_at_random(edit course, edit rng)
+  snow = snow_squares(course)
 
   // The birds start close together, so that they get in each other's way.
   first = rng.below(snow.size - 20)

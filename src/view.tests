@@ -1,4 +1,6 @@
-import ./helpers { pose_at, race_on, sketch, slide }
+import random
+import ./helpers { polish_at_random, pose_at, race_on, sketch, slide, snow_squares }
+import ./terrain
 
 test "the chart shows the birds, and where each clear slide ends" {
   lines = course(race_on(["", "....#"], pose_at(0, 1, 3), pose_at(1, 0)))
@@ -67,6 +69,47 @@ test "staying put is marked on a shared square, even in a drift" {
   expect forecast(race_on([], here, here), slide(0, 0)) == "0,0 P slick"
   expect forecast(race_on(["*"], here), slide(0, 0)) == "0,0 drift"
   expect forecast(race_on(["*"], here, here), slide(0, 0)) == "0,0 P"
+}
+
+// Reads a menu as a player would, for the moves that it shows to be safe on this turn.
+fn moves_shown_safe(lines: [Text]) -> List<Move> {
+  text = lines.join("\n")
+  var moves = List<Move>()
+  for letter in Letter.all {
+    cell = text.cut_text(" {letter.name}: ").1 else panic("the menu has every slide")
+    if not cell.starts_with("(") and not cell.starts_with("CRASH") {
+      moves.push(:slide(letter.nudge))
+    }
+
+    if text.contains("waddle {letter.name}") { moves.push(:waddle(letter.nudge)) }
+  }
+
+  moves
+}
+
+test "whenever the player has a safe move the menu shows one, and all that it shows are safe" (
+  seed: Int,
+) {
+  var ground = terrain.generate(seed), rng = random.new(seed)
+  polish_at_random(edit ground, edit rng)
+  snow = snow_squares(ground)
+
+  every_move = Letter.all.flat_map(letter => [Move.slide(letter.nudge), :waddle(letter.nudge)])
+  for square in rng.sample(snow, 50) {
+    // Half of the birds are slow enough to waddle.
+    (downhill, sideways) = if rng.below(2) == 0 { (1, 1) } else { (5, 3) }
+    pose =
+      pose_at(square.column, square.row, rng.between(0, downhill), rng.between(-sideways, sideways))
+    safe = every_move.filter(move => {
+      motion.is_allowed(ground, pose, move)
+        and motion.outcome(ground, pose, move).ending != :crashed
+    })
+
+    rivals = rng.sample(snow, 3).map(at => Pose { square: at })
+    shown = moves_shown_safe(menu(Race.starting_at(ground, rivals + [pose])))
+    expect shown.is_empty() == safe.is_empty()
+    expect shown.all(move => safe.has(move))
+  }
 }
 
 test "the prompt offers a waddle only to a slow bird" {

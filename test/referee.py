@@ -94,6 +94,16 @@ def menu(race):
     return heading, {key: forecast(race, leg) for key, leg in slides(race).items()}
 
 
+def way_out(race):
+    """Returns the lines, if any, that come between the menu's slides and the prompt."""
+    you = race.birds["You"]
+    if not you.can_stand() or any(leg and leg.ending != "crash" for leg in slides(race).values()):
+        return []
+    keys = [key for key in "edc" if attempt(race.snow, you, ("waddle", NUDGES[key]))]
+    waddles = ", ".join(f"waddle {key}" for key in keys)
+    return [f"No slide is safe, but you can step downhill: {waddles}"]
+
+
 def path_report(name, legs, start, first_snow):
     marks = [(square, "o") for leg in legs for square in leg.path]
     marks += [(leg.path[-1], "O") for leg in legs] + [(start, SYMBOLS[name])]
@@ -210,6 +220,9 @@ class Referee:
         forecasts = {key: "refused" if cell.startswith("(") else cell for key, cell in cells}
         self.expect((heading, forecasts), menu)
         met["marked slide"] += sum(bool(re.search(r"\d [PBM]", cell)) for _, cell in cells)
+        more = self.read(0 if self.lines[0].startswith("Your move?") else 1)
+        self.expect(more, way_out)
+        met["way out"] += len(more)
         while True:
             command = self.answer("Your move?")
             if command in ("quit", "retire"):
@@ -340,5 +353,5 @@ def assert_met(*more_cases):
     print(met)
     hows = ("clear", "drift", "crash", "sea")
     endings = [(who, how) for who in ("rival", "player") for how in hows]
-    others = ["refusal", "retired", "racing", "marked slide", "polished bend"]
+    others = ["refusal", "retired", "racing", "marked slide", "way out", "polished bend"]
     assert all(met[case] for case in [*endings, *others, *more_cases])
