@@ -4,6 +4,7 @@ import ./commands { Letter }
 import ./grid { Square }
 import ./motion { Move, Nudge, Pose }
 import ./race { Penguin, Race }
+import ./rivals { is_safe }
 import ./slope { Ground, Slope, polished }
 
 const heading_width = 11
@@ -28,11 +29,31 @@ pub fn course(race: Race) -> List<Text> {
   picture.lines()
 }
 
-fn is_bound_to_crash(ground: Slope, pose: Pose) -> Bool {
-  not pose.can_stand() and Letter.all.all(letter => {
+fn has_safe_slide(ground: Slope, pose: Pose) -> Bool {
+  Letter.all.any(letter => {
     move = Move.slide(letter.nudge)
-    not motion.is_allowed(ground, pose, move)
-      or motion.outcome(ground, pose, move).ending == :crashed
+    motion.is_allowed(ground, pose, move) and motion.outcome(ground, pose, move).ending != :crashed
+  })
+}
+
+fn is_bound_to_crash(ground: Slope, pose: Pose) -> Bool {
+  not pose.can_stand() and not has_safe_slide(ground, pose)
+}
+
+// Returns the waddles that the menu names: if no slide is safe, those that go downhill.
+fn ways_out(ground: Slope, pose: Pose) -> List<Letter> {
+  claim every letter in result { motion.is_allowed(ground, pose, :waddle(letter.nudge)) }
+
+  // A player who has any safe move has a safe slide, or else is told of a waddle.
+  claim every move: Move {
+    if ground.is_passable() and ground.at(pose.square) != :rock and is_safe(ground, pose, move) {
+      not result.is_empty() or any letter: Letter { is_safe(ground, pose, :slide(letter.nudge)) }
+    }
+  }
+
+  if has_safe_slide(ground, pose) { return [] }
+  Letter.all.filter(letter => {
+    letter.nudge.downhill == 1 and motion.is_allowed(ground, pose, :waddle(letter.nudge))
   })
 }
 
@@ -133,7 +154,7 @@ fn menu_line(heading: Str, cells: [Text]) -> Text {
   line.trim_end()
 }
 
-// Lists the player's nine slides as their keys lie on the keyboard.
+// Lists the player's nine slides as their keys lie on the keyboard, and then any ways out.
 pub fn menu(race: Race) -> List<Text> {
   pose = race.bird(:you).pose
   sideways = pose.velocity.sideways
@@ -157,6 +178,11 @@ pub fn menu(race: Race) -> List<Text> {
     letters = Letter.all.filter(letter => letter.nudge.sideways == row - 1)
     cells = letters.map(letter => "{letter.name}: {forecast(race, :slide(letter.nudge))}")
     lines.push(menu_line(heading, cells))
+  }
+
+  waddles = ways_out(race.course, pose).map(letter => "waddle {letter.name}")
+  if not waddles.is_empty() {
+    lines.push("No slide is safe, but you can step downhill: {waddles.join(", ")}")
   }
 
   lines

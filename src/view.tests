@@ -71,6 +71,15 @@ test "staying put is marked on a shared square, even in a drift" {
   expect forecast(race_on(["*"], here, here), slide(0, 0)) == "0,0 P"
 }
 
+test "the menu names no waddle if the only safe slides stay put, or stop in a drift" {
+  (rows, pose, cell) = each(
+    (["..", ".#", "##"], pose_at(0, 1, 0, 1), "w: 0,1 "),
+    (["", "=*#", ""], pose_at(0, 1), "s: 1,1 stop in drift"),
+  )
+  text = menu(race_on(rows, pose)).join("\n")
+  expect text.contains(cell) and not text.contains("waddle")
+}
+
 // Reads a menu as a player would, for the moves that it shows to be safe on this turn.
 fn moves_shown_safe(lines: [Text]) -> List<Move> {
   text = lines.join("\n")
