@@ -517,6 +517,61 @@ test "the menu names no waddle when a slide is safe, or the player is too fast" 
   })
 }
 
+test "a rival takes the sea, and the win, over a detour" with scenarios {
+  with_game(() => {
+    output = play_words(
+      "--easy --seed 60709",
+      """
+        d waddle e d waddle q waddle s e d x w c x x c waddle c c waddle e
+        e s d d d x d s s w x z x quit
+        """,
+    )
+    expect round_of(output, 31).starts_with("""
+      Round 31
+      Pip slid to 70,7. A detour, just to polish your bend!
+      Bruno slid into the sea. Splash!
+      Mako slid into the sea. Splash!\n
+      """)
+    expect round_of(output, 32)
+      .contains("Pip looked back, and eased off.\nPip slid into the sea. Splash!\n")
+    expect output.lines().last_items(4) == [
+      "  1. Bruno  30.90 rounds",
+      "  2. Mako   30.91 rounds",
+      "  3. Pip    31.37 rounds",
+      "  -  You    did not finish",
+    ]
+  })
+}
+
+test "a rival takes the sea over a detour into a drift" with scenarios {
+  with_game(() => {
+    output = play_words(
+      "--easy --seed 30345",
+      "d d c q w d d a d e s x waddle c d x x d e q q d d d d x s c x c",
+    )
+    expect round_of(output, 28).contains("\nBruno slid into the sea. Splash!\n")
+    expect output.lines().last_items(4) == [
+      "  1. Mako   26.50 rounds",
+      "  2. Pip    27.50 rounds",
+      "  3. Bruno  27.62 rounds",
+      "  4. You    28.75 rounds",
+    ]
+  })
+}
+
+test "a slide into the sea can still earn a remark" with scenarios {
+  with_game(() => {
+    output = play_words("--seed 51", "e d c x d a d waddle e d d d d s waddle e d d d e c w s")
+    expect output.contains("\nPip slid into the sea. Splash! That polished a bend on your line.\n")
+    expect output.lines().last_items(4) == [
+      "  1. Mako   16.70 rounds",
+      "  2. Pip    17.91 rounds",
+      "  3. You    21.07 rounds",
+      "  4. Bruno  23.58 rounds",
+    ]
+  })
+}
+
 // Plays the game's own rounds from these poses. There's no input, so the player quits at once.
 fn expect_rivals_to_finish(course: Slope, poses: [Pose]) {
   with Stdin = FakeStdin.new([]), Fs, Disk, FileInfo, FileControl = FakeDisk.new() {
