@@ -169,10 +169,12 @@ pub fn Race.course_after(self, move: Move, outcome: Outcome) -> Slope {
   course
 }
 
-// The clock stops partway through a round, as the bird crosses the water's edge.
-fn finishing_time(round: Int, from: Square, speed: Int) -> Int {
-  hundredths_to_edge = 100 * (slope.length - from.column) - 50
-  100 * (round - 1) + hundredths_to_edge / speed
+// Returns the time that a move into the sea would earn. The clock stops partway through a round, as
+// the bird crosses the water's edge.
+pub fn Race.finishing_time(self, penguin: Penguin, move: Move) -> Int {
+  start = @bird(penguin).pose
+  hundredths_to_edge = 100 * (slope.length - start.square.column) - 50
+  100 * (@round - 1) + hundredths_to_edge / motion.travel(@course, start, move).columns
 }
 
 pub fn Race.play(edit self, penguin: Penguin, move: Move) -> Leg uses nothing {
@@ -191,7 +193,7 @@ pub fn Race.play(edit self, penguin: Penguin, move: Move) -> Leg uses nothing {
   claim match result.outcome.ending {
     :clear | :in_drift => @bird(penguin).status == :racing
     :crashed => @bird(penguin).status == :dazed
-    :ashore => @bird(penguin).status is :finished(_)
+    :ashore => @bird(penguin).status == :finished((old self).finishing_time(penguin, move))
   }
 
   // A finishing time falls in the round that's being played, so an earlier round always wins.
@@ -221,20 +223,21 @@ pub fn Race.play(edit self, penguin: Penguin, move: Move) -> Leg uses nothing {
   }
 
   start = @bird(penguin).pose
-  speed = motion.travel(@course, start, move).columns
   outcome = motion.outcome(@course, start, move)
   leg = Leg { round: @round, move, outcome }
+  status: Status = match outcome.ending {
+    :clear | :in_drift => :racing
+    :crashed => :dazed
+    :ashore => :finished(@finishing_time(penguin, move))
+  }
+
   @course = @course_after(move, outcome)
 
   edit bird = @birds[Int(penguin)]
   bird.pose = outcome.pose
   bird.legs.push(leg)
   if not outcome.gains_on(start) { bird.stalls += 1 }
-  bird.status = match outcome.ending {
-    :clear | :in_drift => :racing
-    :crashed => :dazed
-    :ashore => :finished(finishing_time(@round, start.square, speed))
-  }
+  bird.status = status
 
   leg
 }

@@ -160,6 +160,10 @@ pub spec fn is_safe(course: Slope, pose: Pose, move: Move) -> Bool {
   motion.is_allowed(course, pose, move) and motion.outcome(course, pose, move).ending != :crashed
 }
 
+spec fn reaches_sea(course: Slope, pose: Pose, move: Move) -> Bool {
+  motion.is_allowed(course, pose, move) and motion.outcome(course, pose, move).ending == :ashore
+}
+
 // Returns the moves that don't crash, or if there are none, all those that are allowed.
 fn candidates(course: Slope, pose: Pose) -> List<Move> {
   claim if motion.is_within_limits(pose.velocity.downhill, pose.velocity.sideways) {
@@ -320,6 +324,14 @@ pub fn choose(race: Race, penguin: Penguin, style: Style, is_easy: Bool = false)
 
   claim if is_easy and is_well_ahead(race, penguin) and not result.eases_off {
     not is_safe(race.course, pose, straight_brake) and is_safe(race.course, pose, result.move)
+  }
+
+  // One that can reach the sea, and isn't easing off, finishes now, as early as it can.
+  claim every move: Move {
+    if race.course.is_passable() and reaches_sea(race.course, pose, move) and not result.eases_off {
+      reaches_sea(race.course, pose, result.move)
+        and race.finishing_time(penguin, result.move) <= race.finishing_time(penguin, move)
+    }
   }
 
   // One that's out of patience, and slow enough to waddle, never fails to go downhill.

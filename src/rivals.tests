@@ -1,4 +1,5 @@
-import ./helpers { pose_at, race_on, sketch, slide }
+import random
+import ./helpers { polish_at_random, pose_at, race_on, sketch, slide, snow_squares }
 import ./terrain
 
 const stand_in = Style { foresight: 3, spite: 0 }
@@ -98,6 +99,34 @@ test "every bird reaches the shore, and crashes only when it has to" {
       expect motion.outcome(race.course, pose, move).ending == :crashed
     }
   })
+}
+
+fn time_after(race: Race, penguin: Penguin, move: Move) -> Int? {
+  if not motion.is_allowed(race.course, race.bird(penguin).pose, move) { return none }
+  var after = copy race
+  _ = after.play(penguin, move)
+  :finished(time) = after.bird(penguin).status else return none
+  time
+}
+
+test "a rival that can reach the sea finishes as early as it can, however spiteful it is" (
+  seed: Int,
+  is_easy: Bool,
+) {
+  set_time_limit(120s)
+  var course = terrain.generate(seed), rng = random.new(seed)
+  polish_at_random(edit course, edit rng)
+  last_stretch = snow_squares(course).filter(square => square.column >= slope.length - 8)
+  for _ in 0..10 {
+    poses = rng.sample(last_stretch, 4).map(square => {
+      pose_at(square.column, square.row, rng.between(0, 5), rng.between(-1, 1))
+    })
+
+    race = Race.starting_at(course, poses)
+    earliest = all_moves.filter_map(move => time_after(race, :pip, move)).min() else continue
+    choice = choose(race, :pip, Style { foresight: 3, spite: rng.below(100) }, is_easy)
+    expect choice.eases_off or time_after(race, :pip, choice.move) == earliest
+  }
 }
 
 const eased_off = Choice { move: slide(-1, 0), mischief: :harmless, eases_off: true }

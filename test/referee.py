@@ -193,6 +193,11 @@ class Referee:
                 continue
             met["unsafe to ease off"] += is_due and not eased
             legs = [brake] if eased else legs
+
+            # Otherwise it takes the sea if it can, as early as it can.
+            times = {leg: race.play(name, leg, self.round).birds[name].time for leg in legs}
+            earliest = min((time for time in times.values() if time is not None), default=None)
+            legs = [leg for leg in legs if times[leg] == earliest]
             played = [race.play(name, leg, self.round) for leg in legs if remark(name, leg) == line]
 
             # It's said to have polished a bend only if it polished some snow.
