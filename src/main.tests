@@ -572,6 +572,16 @@ test "a slide into the sea can still earn a remark" with scenarios {
   })
 }
 
+test "spite can still choose between equally early ways into the sea" with scenarios {
+  with_game(() => {
+    output = play_words("--seed 6224", "d e d q s x x d d w s w x x a waddle c waddle e e d w x")
+    expect output.contains(
+      "\nMako slid into the sea. Splash! A detour, just to polish your bend!\n"
+    )
+    expect output.contains("  3. Mako   17.62 rounds")
+  })
+}
+
 // Plays the game's own rounds from these poses. There's no input, so the player quits at once.
 fn expect_rivals_to_finish(course: Slope, poses: [Pose]) {
   with Stdin = FakeStdin.new([]), Fs, Disk, FileInfo, FileControl = FakeDisk.new() {

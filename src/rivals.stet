@@ -231,20 +231,60 @@ fn press_on(course: Slope, pose: Pose, moves: [Move]) -> List<Move> {
   claim every move in result { moves.has(move) }
   claim every other in moves {
     if motion.outcome(course, pose, other).gains_on(pose) {
-      every move in result { motion.outcome(course, pose, move).gains_on(pose) }
+      result.has(other)
+        and every move in result { motion.outcome(course, pose, move).gains_on(pose) }
     }
   }
 
   var gaining = List<Move>()
   for at, move in moves {
-    invariant if gaining.is_empty() {
-      every tried in moves[..at] { not motion.outcome(course, pose, tried).gains_on(pose) }
+    invariant every tried in moves[..at] {
+      if motion.outcome(course, pose, tried).gains_on(pose) { gaining.has(tried) }
     }
 
     if motion.outcome(course, pose, move).gains_on(pose) { gaining.push(move) }
   }
 
   if gaining.is_empty() { copy moves } else { gaining }
+}
+
+// Returns those of the moves that finish earliest, or if none reaches the sea, all of them.
+fn go_for_the_sea(race: Race, penguin: Penguin, moves: [Move]) -> List<Move> {
+  spec pose = race.bird(penguin).pose
+  claim result.is_empty() == moves.is_empty()
+  claim every move in result { moves.has(move) }
+  claim every other in moves {
+    if reaches_sea(race.course, pose, other) {
+      every move in result {
+        reaches_sea(race.course, pose, move)
+          and race.finishing_time(penguin, move) <= race.finishing_time(penguin, other)
+      }
+    }
+  }
+
+  var finishes = List<Move>(), earliest = 0
+  for at, move in moves {
+    invariant every kept in finishes {
+      reaches_sea(race.course, pose, kept) and race.finishing_time(penguin, kept) == earliest
+    }
+
+    invariant every tried in moves[..at] {
+      if reaches_sea(race.course, pose, tried) {
+        not finishes.is_empty() and earliest <= race.finishing_time(penguin, tried)
+      }
+    }
+
+    if motion.outcome(race.course, race.bird(penguin).pose, move).ending != :ashore { continue }
+    time = race.finishing_time(penguin, move)
+    if finishes.is_empty() or time < earliest {
+      finishes = [move]
+      earliest = time
+    } else if time == earliest {
+      finishes.push(move)
+    }
+  }
+
+  if finishes.is_empty() { copy moves } else { finishes }
 }
 
 spec fn changes_snow(race: Race, penguin: Penguin, move: Move) -> Bool {
@@ -327,10 +367,12 @@ pub fn choose(race: Race, penguin: Penguin, style: Style, is_easy: Bool = false)
   }
 
   // One that can reach the sea, and isn't easing off, finishes now, as early as it can.
-  claim every move: Move {
-    if race.course.is_passable() and reaches_sea(race.course, pose, move) and not result.eases_off {
-      reaches_sea(race.course, pose, result.move)
-        and race.finishing_time(penguin, result.move) <= race.finishing_time(penguin, move)
+  claim if race.course.is_passable() and race.bird(penguin).status == :racing {
+    every move: Move {
+      if reaches_sea(race.course, pose, move) and not result.eases_off {
+        reaches_sea(race.course, pose, result.move)
+          and race.finishing_time(penguin, result.move) <= race.finishing_time(penguin, move)
+      }
     }
   }
 
@@ -364,7 +406,7 @@ pub fn choose(race: Race, penguin: Penguin, style: Style, is_easy: Bool = false)
   }
 
   if bird.stalls >= patience { moves = press_on(race.course, bird.pose, moves) }
-  pick(race, penguin, style, moves)
+  pick(race, penguin, style, go_for_the_sea(race, penguin, moves))
 }
 
 // The most turns that a rival can still need, which each of its turns brings down. A turn gains a

@@ -175,6 +175,12 @@ test "an easy rival brakes into a drift, the sea, a dead end or a crash that it 
   expect race.play(:pip, brake).outcome.ending == ending
 }
 
+test "an easy rival eases off even when it could reach the sea" {
+  race = race_on([], pose_at(0, 6), pose_at(67, 0, 4))
+  expect time_after(race, :pip, choose(race, :pip, stand_in).move) == 90
+  expect easy_choice(race) == eased_off and time_after(race, :pip, brake) is none
+}
+
 test "an easy rival that's out of patience still eases off, even if that gains no ground" {
   var race = race_on(["", "", "", "", "", "", "", "........*"], pose_at(0, 9), pose_at(5, 0))
   for _ in 0..patience { _ = race.play(:pip, slide(0, 0)) }
