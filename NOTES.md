@@ -1,7 +1,7 @@
 # Notes
 
 ## Open questions about the spec
-- With `--easy`, a rival eases off "if it can". What if braking would crash? For now it doesn't ease off when some other move is safe, because of rule 3. When every move would crash, it does ease off, and crashes.
+None.
 
 ## Rules that must always hold
 1. A sliding penguin meets every square along its path, so it never skips through a rock.
@@ -18,6 +18,8 @@
 12. Every rule of a single race holds in each race of a cup, wherever the birds start and however polished the snow is.
 13. A rival eases off only with `--easy`, and only when it's at least 5 columns further downhill than I am, and going at least 2 downhill without glide, while I'm in the race.
 14. Without `--easy`, nothing that a race or a cup prints is touched by that option.
+15. Whenever I have a safe move, the menu shows one, and every waddle that it names is allowed.
+16. A rival that can reach the sea, and isn't easing off, finishes on that turn, as early as it can.
 
 ## Other rules that a player would notice
 - The top speed is 5 downhill and 3 sideways. Glide is on top of that, lasts for one slide, and carries even a bird with no speed.
@@ -27,12 +29,15 @@
 - The starting squares, from front to back, are 6,5, then 4,3, then 2,9, then 0,7. In a single race, and a cup's first, they go to Bruno, Pip, Mako and the player. A cup's later races give them out from the bottom of the table up.
 - Wherever the birds start, each round, Pip, Bruno and Mako move, then the course is printed, and then the player moves.
 - A rival may wait or sidestep, but once three of its moves in a race have gained no ground, it goes downhill whenever it safely can, unless it eases off.
-- Easing off is the slide that `a` makes, so the rival keeps its sideways speed. It eases off even if that ends in a drift or the sea, or leaves it only crashes on its next turn.
-- A rival may choose a move that leaves it only crashes on its next turn, if that plan scores best.
+- Easing off is the slide that `a` makes, so the rival keeps its sideways speed. It eases off even if that ends in a drift or the sea, passes up the sea, or leaves it only crashes on its next turn, and whatever its count of stalls. If every move would crash, it still eases off, and crashes.
+- A rival may choose a move that leaves it only crashes on its next turn, if that plan scores best once spite is counted. That's the risk of a detour.
+- A rival that can finish chooses among the moves with its earliest time just as it does among any others, so a slide into the sea can earn either remark.
 - Rivals steer clear of a player who has quit or retired, as of any other bird.
 - A rival's move gets a remark exactly when its polish spoils the player's line. That line is the rival's guess at the player's next four moves, and it's spoiled if holding it would now lose grip, or end in a rock or a drift.
 - The remark is "A detour, just to polish your bend!" when the rival left its own best line to do it, and otherwise "That polished a bend on your line." Its best line is the move that it would choose if it had no spite, so leaving that for an equally good one is a detour too. Easing off is never a detour.
 - The menu marks a slide that nothing stops, and that ends on a rival who isn't dazed, with the letter of the last such rival to move. Its forecast takes that square as polished one grade for each of them, up to ice, and all other snow as it lies. Staying put counts as such a slide, even in a drift.
+- That forecast is a guess at what the rivals will do. If they do otherwise, or polish elsewhere, it can name the wrong ground, and "then CRASH" can be missing or a false alarm.
+- The menu's "No slide is safe" line names those of `waddle e`, `waddle d` and `waddle c` that are allowed, in that order. A slide that stays put, stops in a drift or says "then CRASH" is safe for this turn, so there's no such line with it.
 - A slide polishes each square that it leaves by one grade: drift, fresh, slick, ice. It spares a square where it hops over another bird, but not one that it was sharing.
 - The top, bottom and left edges of the slope count as rock.
 - A finishing time is when the bird crosses the water's edge, in hundredths of a round, rounded down. Equal times share a place.

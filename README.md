@@ -19,7 +19,11 @@ Each round prints the course, with you as `@` and the sea on the right, and then
 
 "then CRASH" means that no move would be safe on your next turn.
 
-A letter after the square, as in `d: 17,5 M ice`, means that you'd land on that rival, who moves again before you do. So the forecast takes the square as polished one grade for each rival on it, and the letter is that of the last to move. A dazed rival doesn't count, since it will still be there. The menu can't see further than that: a rival may wait or waddle instead, and polish elsewhere isn't foreseen.
+A letter after the square, as in `d: 17,5 M ice`, means that you'd land on that rival, who moves again before you do. So the forecast takes the square as polished one grade for each rival on it, and the letter is that of the last to move. A dazed rival doesn't count, since it will still be there. That's a guess, and the menu can't see further: a rival may wait or waddle instead, and polish elsewhere isn't foreseen. So "then CRASH" can be missing, or a false alarm.
+
+If every slide is refused or `CRASH`, and you're slow enough to waddle, the menu ends with the waddles downhill that are allowed:
+
+    No slide is safe, but you can step downhill: waddle e, waddle c
 
 Type a letter, or the change of velocity as two numbers, such as `1 -1` for `e`. At a speed of 1 or less, `waddle d` takes exactly one step, whatever is underfoot. There are also `help` and `quit`.
 
@@ -31,7 +35,9 @@ Type a letter, or the change of velocity as two numbers, such as `1 -1` for `e`.
 | `*` | drift | You stop in it. |
 | `#` | rock | You stop short of it, and miss a turn. |
 
-Pip plans three moves ahead, and Mako four. Bruno plans three, and will go furthest out of his way to polish your next bend. The race ends with a map of everyone's path, and the finishing order.
+Pip plans three moves ahead, and Mako four. Bruno plans three, and will go furthest out of his way to polish your next bend. A detour is a risk, and may leave a rival only crashes on its next turn. But a rival that can reach the sea does so, as early as it can, unless it's easing off.
+
+The race ends with a map of everyone's path, and the finishing order.
 
 ## Easy rivals
 With `--easy`, a rival eases off if, as its turn begins, it's at least 5 columns further downhill than you, and going at least 2 downhill, not counting glide. You have to be in the race: being dazed counts, but not having quit or retired.
@@ -39,7 +45,7 @@ With `--easy`, a rival eases off if, as its turn begins, it's at least 5 columns
     Pip looked back, and eased off.
     Pip slid to 8,3.
 
-It brakes in a straight line, as your `a` does, and that slide polishes the snow like any other. But if braking would crash and another move wouldn't, it plans its move as usual. With `--cup`, the rivals are easy in every race, and the points are the same.
+It brakes in a straight line, as your `a` does, and that slide polishes the snow like any other. But if braking would crash and another move wouldn't, it plans its move as usual. Nothing else stops it easing off: not that every move would crash, on this turn or the next, nor that it could have reached the sea. With `--cup`, the rivals are easy in every race, and the points are the same.
 
 ## The cup
 `--cup N` races N slopes, from 1 to 5: the seed's, then the seed plus 1, and so on. Each slope is raced twice, first on untouched snow, and then on the snow as the first run left it. The first race starts as a single race does. Each later one starts in the reverse of the table's order, with the bird listed last in front and the leader at the back.
@@ -71,9 +77,11 @@ These rules hold in a single race and in each race of a cup, with or without `--
 - **Polish.** Polish fresh or slick snow once, and the same slide from it goes one square further, unless something stops it. The bird loses a way to steer, and gains none.
 - **Turns.** A move, a missed turn or quitting leaves the other birds just as they were. A crash leaves the bird dazed. A bird's finishing time falls in the round in which it reached the sea.
 - **Rivals don't crash by choice.** A rival's move is never an immediate crash when some allowed move is safe.
+- **Rivals finish when they can.** A rival that can reach the sea, and isn't easing off, finishes on that turn. No other move would have given it an earlier time.
 - **Easing off.** A rival eases off exactly when you gave `--easy`, you're in the race, and it's at least 5 columns ahead and going at least 2 downhill. The one exception is when braking would crash and another move wouldn't. It eases off by braking in a straight line, which never counts as a detour.
 - **Remarks.** A rival's move earns a remark about polishing your bend only if it really changes some snow.
 - **Landing on a rival.** Say that your slide ends on some rivals, and nothing stopped it. If those who aren't dazed all slide off in the next round, the square is polished one grade for each, up to ice, whatever the others do. The game's forecast of that ground is proved to be right. That the menu goes by this forecast is only tested, and so is its "then CRASH".
+- **A way on.** Whenever you have a safe move, either one of your nine slides is safe, or the game finds a waddle for the menu to name. Every waddle that it finds is allowed. That the menu prints them is only tested, and so is that they're just the ones downhill, in order, and only when no slide is safe.
 - **Nobody gets stuck.** On every seed's slope, there's a step downhill from every open square, though you may have to slow down and waddle to take it. Whatever you do, each rival reaches the sea within 1,250 rounds, which is a very loose limit. So a race ends after you quit or retire, and the results never come while a bird is still racing.
 - **A cup's points.** Each race that's played is counted once, as it ended. A bird's points are exactly what its finishing times have earned, and a better finish always earns more. The table has every bird, and nobody is above a bird with more points. The places shown beside the points are only tested, as are each bird's rank, how equal points are settled, and who wins.
 - **A cup's snow.** A second run starts on exactly the snow that the first left. A first run is on a newly made slope, so no polish reaches it.
@@ -88,4 +96,4 @@ These rules hold in a single race and in each race of a cup, with or without `--
 - The reason given for a refusal, the order of turns, that a dazed bird misses just one, exact finishing times, and the finishing order.
 - That a cup begins on your seed's slope, its total times, and how it ends.
 
-test/races.py plays 200 races against the built program, and quits partway through about half of them. It referees each move, chart, menu, path and time against test/rules.py, which is a plain version of the rules. Of a rival's remark about polishing your bend, it checks only that the move polished some snow. test/cups.py referees 31 cups in the same way, along with each start, each run's snow, each table and the last line. test/easy.py referees 51 races and 5 cups with `--easy`, and checks at each rival's turn whether it should have eased off.
+test/races.py plays 200 races against the built program, and quits partway through about half of them. It referees each move, chart, menu, path and time against test/rules.py, which is a plain version of the rules. That includes the menu's waddles, and a rival's chances to finish. Of a rival's remark about polishing your bend, it checks only that the move polished some snow. test/cups.py referees 31 cups in the same way, along with each start, each run's snow, each table and the last line. test/easy.py referees 51 races and 5 cups with `--easy`, and checks at each rival's turn whether it should have eased off.
