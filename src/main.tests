@@ -582,6 +582,115 @@ test "spite can still choose between equally early ways into the sea" with scena
   })
 }
 
+test "at top speed, each refusal has its own label and reason" with scenarios {
+  with_game(() => {
+    round = round_of(play_words("--seed 6", "d d e e e w d e waddle d"), 6)
+    prompt = "Your move? (a letter, help or quit)"
+    expect round.ends_with("""
+      You are at 15,1 on fresh snow, going 5 downhill and 3 north.
+                 brake -1               coast 0                paddle +1
+      north -1   q: (too sharp)         w: (too sharp)         e: (too fast)
+      hold   0   a: 16,0 stop in drift  s: 16,0 stop in drift  d: (too fast)
+      south +1   z: 16,0 stop in drift  x: 16,0 stop in drift  c: (too fast)
+      {prompt}
+      You can't go sideways any faster.
+      {prompt}
+      You can't paddle any faster.
+      {prompt}
+      You can't paddle any faster.
+      {prompt}
+      You're going too fast to stand up. Slow down first.
+      {prompt}
+      You sat down to watch the others finish.\n
+      """)
+  })
+}
+
+test "a slide that's uphill and has no grip is refused for its grip" with scenarios {
+  (letter, label, reason) = each(
+    ("a", "uphill", "You can't slide uphill."),
+    ("q", "no grip", "No grip! Slick snow allows one change at a time, and ice no steering."),
+  )
+  with_game(() => {
+    output = play_words("--seed 293", "d e c e d x w {letter}")
+    expect last_menu(output).starts_with("You are at 24,4 on ice (glide +2), going 0 downhill.")
+    expect last_menu(output).contains(" {letter}: ({label})")
+    expect round_of(output, 9).contains("help or quit)\n{reason}\nYour move?")
+  })
+}
+
+test "capitals, extra spaces, CR LF and a missing last line ending are all read" with scenarios {
+  with_game(() => {
+    game = run_command("--seed 7", input: "D\r\n  1   0 \r\nWADDLE  d\r\n-1 0\r\nwaddle 1 -1")
+    answers = game.stdout.split_text("help or quit)\n").map(rest => "{rest.cut('\n').0}")
+    expect answers[1..] == [
+      "You slid to 1,7.",
+      "You slid to 3,7.",
+      "You're going too fast to stand up. Slow down first.",
+      "You slid to 4,7.",
+      "You waddled to 5,6.",
+      "You sat down to watch the others finish.",
+    ]
+  })
+}
+
+test "the forecast names the wrong ground if the rival waddles off" with scenarios {
+  with_game(() => {
+    output = play_words("--seed 3552", "d c e e d w")
+    expect round_of(output, 6).contains(" w: 21,4 P slick ")
+    expect round_of(output, 7).contains("\nPip waddled to 20,4.\n")
+    expect round_of(output, 7).contains("\nYou are at 21,4 on fresh snow")
+  })
+}
+
+test "the forecast misses a crash that polish elsewhere brings" with scenarios {
+  with_game(() => {
+    output = play_words("--seed 2441", "e c c c e q")
+    expect round_of(output, 6).contains(" q: 19,10  ")
+    expect round_of(output, 7).count(": CRASH") == 9
+  })
+}
+
+test "the forecast's warning is a false alarm if the rival waddles off" with scenarios {
+  with_game(() => {
+    output = play_words("--seed 559", "d c d d w q")
+    expect round_of(output, 6).contains(" q: 18,9 B then CRASH ")
+    expect round_of(output, 7).contains("\nBruno waddled to 19,8.\n")
+    expect round_of(output, 7).contains(" q: 20,7 M slick ")
+  })
+}
+
+test "easing off can lead a rival into a crash" with scenarios {
+  with_game(() => {
+    output = play_words("--easy --seed 831", "d d q a")
+    eased_off = "Pip looked back, and eased off."
+    expect round_of(output, 4).starts_with("Round 4\n{eased_off}\nPip slid to 12,8.\n")
+    expect round_of(output, 5)
+      .starts_with("Round 5\n{eased_off}\nPip hit a rock beside 12,8. CRASH!\n")
+    expect round_of(output, 6).starts_with("Round 6\nPip saw stars, and missed a turn.\n")
+  })
+}
+
+test "a detour can lead a rival into a crash" with scenarios {
+  with_game(() => {
+    output = play_words("--seed 294", "d e d d")
+    expect round_of(output, 4)
+      .contains("\nBruno slid to 16,1. A detour, just to polish your bend!\n")
+    expect round_of(output, 5).contains("\nBruno hit a rock beside 18,1. CRASH!\n")
+  })
+}
+
+test "polish that's laid after every rival is home reaches the second run" with scenarios {
+  (last_move, landing) = each(("x", "2,7"), ("", "1,7"))
+  with_game(() => {
+    output = play_words("--cup 1 --seed 7", "{"s ".repeat(25)} {last_move} retire Enter")
+    expect output.cut_text("\nRound 23\n").0.count("Splash!") == 3
+    second = from_last(output, "Race 2 of 2")
+    expect second.lines()[1].ends_with("Bruno 0,7")
+    expect round_of(second, 1).contains("\nBruno slid to {landing}.\n")
+  })
+}
+
 // Plays the game's own rounds from these poses. There's no input, so the player quits at once.
 fn expect_rivals_to_finish(course: Slope, poses: [Pose]) {
   with Stdin = FakeStdin.new([]), Fs, Disk, FileInfo, FileControl = FakeDisk.new() {
