@@ -57,8 +57,8 @@ claim before Race.play(race, penguin, move) {
   race.bird(penguin).status == :racing
     and motion.is_allowed(race.course, pose, move)
     and every other: Move {
-      if penguin != :you and rivals.is_safe(race.course, pose, other) {
-        rivals.is_safe(race.course, pose, move)
+      if penguin != :you and motion.is_safe(race.course, pose, other) {
+        motion.is_safe(race.course, pose, move)
       }
     }
 }

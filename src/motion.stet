@@ -215,6 +215,14 @@ pub fn outcome(course: Slope, pose: Pose, move: Move) -> Outcome {
   Outcome { path, pose: Pose { square, velocity }, ending }
 }
 
+pub spec fn is_safe(course: Slope, pose: Pose, move: Move) -> Bool {
+  is_allowed(course, pose, move) and outcome(course, pose, move).ending != :crashed
+}
+
+pub spec fn reaches_sea(course: Slope, pose: Pose, move: Move) -> Bool {
+  is_allowed(course, pose, move) and outcome(course, pose, move).ending == :ashore
+}
+
 // Each polish up to ice carries a slide further, and takes away a way to steer but adds none.
 pub proof fn polish_is_faster_and_harder_to_steer(ground: Ground) {
   require ground is :fresh | :slick

@@ -2,7 +2,7 @@
 //
 // A plan's score is the sum of the columns that it has reached after each of its moves, so ground
 // that's gained sooner counts for more.
-import ./motion { Move, Nudge, Outcome, Pose }
+import ./motion { Move, Nudge, Outcome, Pose, is_safe, reaches_sea }
 import ./race { Bird, Penguin, Race }
 import ./slope { Slope }
 
@@ -154,14 +154,6 @@ fn goes_wide(course: Slope, start: Pose, line: [Move]) -> Bool {
   }
 
   false
-}
-
-pub spec fn is_safe(course: Slope, pose: Pose, move: Move) -> Bool {
-  motion.is_allowed(course, pose, move) and motion.outcome(course, pose, move).ending != :crashed
-}
-
-spec fn reaches_sea(course: Slope, pose: Pose, move: Move) -> Bool {
-  motion.is_allowed(course, pose, move) and motion.outcome(course, pose, move).ending == :ashore
 }
 
 // Returns the moves that don't crash, or if there are none, all those that are allowed.

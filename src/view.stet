@@ -2,9 +2,8 @@
 import ./chart { Chart }
 import ./commands { Letter }
 import ./grid { Square }
-import ./motion { Move, Nudge, Pose }
+import ./motion { Move, Nudge, Pose, is_safe }
 import ./race { Penguin, Race }
-import ./rivals { is_safe }
 import ./slope { Ground, Slope, polished }
 
 const heading_width = 11
