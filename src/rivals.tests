@@ -1,5 +1,6 @@
 import random
 import ./helpers { polish_at_random, pose_at, race_on, sketch, slide, snow_squares }
+import ./planning { all_moves }
 import ./terrain
 
 const stand_in = Style { foresight: 3, spite: 0 }
