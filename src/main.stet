@@ -7,10 +7,11 @@ import ./commands { Command }
 import ./commentary
 import ./cup { Cup, SlopeCount, has_seeds }
 import ./motion { Move }
-import ./race { Bird, Penguin, Race, is_fit_to_race }
+import ./race { Penguin, Race, is_fit_to_race }
 import ./results
 import ./rivals
 import ./scoreboard
+import ./termination { are_rivals_on_time, last_round, turns_left }
 import ./terrain
 import ./view
 
@@ -31,11 +32,8 @@ Options is cli.Cli { seed as "--seed N", cup as "--cup N", easy as "--easy" }
 // The person at the keyboard, who has quit once they've typed that, or their input has ended.
 type Player { input: io.Reader, has_easy_rivals: Bool = false, has_quit: Bool = false }
 
-// This is only what the proof needs. A rival usually takes about 18 rounds.
-const last_round = 1250
-
-// Whatever the player does, every rival reaches the sea. So after that round, the game goes on only
-// while the player is still racing.
+// Whatever the player does, every rival reaches the sea. So from `last_round` on, the game goes on
+// only while the player is still racing. src/termination.stet has the argument.
 claim before play_round(race, _) {
   if race.round >= last_round {
     race.bird(:you).is_on_course() and every rival: Penguin {
@@ -122,7 +120,7 @@ fn take_turn(edit race: Race, penguin: Penguin, cup: read Cup?, edit player: Pla
   claim race.starting_course == (old race).starting_course
   claim if penguin != :you {
     race.bird(penguin).status != :retired
-      and rivals.turns_left(race.bird(penguin)) < rivals.turns_left((old race).bird(penguin))
+      and turns_left(race.bird(penguin)) < turns_left((old race).bird(penguin))
   }
 
   if race.bird(penguin).status == :dazed {
@@ -138,17 +136,6 @@ fn take_turn(edit race: Race, penguin: Penguin, cup: read Cup?, edit player: Pla
   } else {
     race.retire(penguin)
     Console.print("You sat down to watch the others finish.")
-  }
-}
-
-spec fn is_on_time(rival: Bird, round: Int) -> Bool {
-  rival.status is :finished(_)
-    or (rival.is_on_course() and round + rivals.turns_left(rival) <= last_round)
-}
-
-spec fn are_rivals_on_time(race: Race, round: Int) -> Bool {
-  every rival: Penguin {
-    if rival != :you { is_on_time(race.bird(rival), round) }
   }
 }
 

@@ -4,7 +4,6 @@ import ./planning
 import ./player_line { expected_line, goes_wide }
 import ./race { Bird, Penguin, Race }
 import ./shortlist
-import ./slope
 
 // A bird plans `foresight` moves ahead, and will give up as much as `spite` points of its score to
 // send the player wide.
@@ -29,7 +28,7 @@ const crowding_penalty = 3
 
 // A plan can put off a costly move by waiting, and the next plan would do the same, forever. So
 // after this many stalls in a race, a rival goes downhill whenever it safely can.
-const patience = 3
+pub const patience = 3
 
 // In an easy game, a rival brakes once it's this many columns ahead of the player, and this fast.
 pub const easing_lead = 5
@@ -156,22 +155,4 @@ pub fn choose(race: Race, penguin: Penguin, style: Style, is_easy: Bool = false)
 
   if bird.stalls >= patience { moves = shortlist.press_on(race.course, bird.pose, moves) }
   pick(race, penguin, style, shortlist.go_for_the_sea(race, penguin, moves))
-}
-
-// The most turns that a rival can still need, which each of its turns brings down. A turn gains a
-// column, or uses up patience, or else brings the bird nearer to being able to waddle: if it's too
-// fast for that and gains nothing, it's sliding sideways toward an edge.
-pub spec fn turns_left(bird: Bird) -> Int {
-  if bird.status is :finished(_) { return 0 }
-
-  Pose { square, velocity } = bird.pose
-  rows_to_edge = if velocity.sideways > 0 { slope.width - 1 - square.row } else { square.row }
-  to_slow_down = if motion.is_slow(velocity) { 0 } else { 2 + rows_to_edge }
-  to_recover = if bird.status == :dazed { 1 } else { 0 }
-
-  // A stall counts double, since it may be a waddle uphill. No bird needs 16 turns to get on its
-  // feet.
-  16 * (slope.length - square.column + 2 * max(0, patience - bird.stalls))
-    + to_slow_down
-    + to_recover
 }

@@ -2,6 +2,7 @@ import random
 import ./helpers { polish_at_random, pose_at, race_on, sketch, slide, snow_squares }
 import ./planning { all_moves }
 import ./terrain
+import ./slope
 
 const stand_in = Style { foresight: 3, spite: 0 }
 
