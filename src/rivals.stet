@@ -153,6 +153,6 @@ pub fn choose(race: Race, penguin: Penguin, style: Style, is_easy: Bool = false)
     is_safe(race.course, pose, step) and motion.outcome(race.course, pose, step).gains_on(pose)
   }
 
-  if bird.stalls >= patience { moves = shortlist.press_on(race.course, bird.pose, moves) }
+  if bird.stalls >= patience { moves = shortlist.press_on(race, penguin, moves) }
   pick(race, penguin, style, shortlist.go_for_the_sea(race, penguin, moves))
 }
