@@ -1,5 +1,6 @@
 // How a computer bird chooses its move.
-import ./motion { Move, Nudge, Pose, is_safe, reaches_sea }
+import ./grid
+import ./motion { Move, Nudge, Outcome, Pose, is_safe, reaches_sea }
 import ./planning
 import ./player_line { expected_line, goes_wide }
 import ./race { Bird, Penguin, Race }
@@ -39,7 +40,13 @@ spec fn changes_snow(race: Race, penguin: Penguin, move: Move) -> Bool {
   race.course_after(move, motion.outcome(race.course, race.bird(penguin).pose, move)) != race.course
 }
 
-fn weigh(race: Race, penguin: Penguin, style: Style, move: Move, player_line: [Move]) -> Option {
+fn sends_wide(race: Race, move: Move, outcome: Outcome, line: [Move]) -> Bool {
+  proved require outcome.path.size >= 1 and grid.has_no_repeats(outcome.path)
+
+  goes_wide(race.course_after(move, outcome), race.bird(:you).pose, line)
+}
+
+fn weigh(race: Race, penguin: Penguin, style: Style, move: Move, line: [Move]) -> Option {
   outcome = motion.outcome(race.course, race.bird(penguin).pose, move)
   var score = planning.score_from(race.course, outcome, style.foresight)
 
@@ -50,23 +57,33 @@ fn weigh(race: Race, penguin: Penguin, style: Style, move: Move, player_line: [M
     )
   if is_crowded { score -= crowding_penalty }
 
-  sends_wide = goes_wide(race.course_after(move, outcome), race.bird(:you).pose, player_line)
-  Option { move, score, sends_wide }
+  Option { move, score, sends_wide: sends_wide(race, move, outcome, line) }
 }
 
+// Takes the move that scores best once spite is counted.
 fn pick(race: Race, penguin: Penguin, style: Style, moves: [Move]) -> Choice {
   proved require not moves.is_empty()
-  claim moves.has(result.move)
+  claim moves.has(result.move) and not result.eases_off
   claim if result.mischief != :harmless { changes_snow(race, penguin, result.move) }
-  claim not result.eases_off and if moves.size == 1 { result.mischief != :on_purpose }
 
-  player_line = expected_line(race)
-  options = moves.map(move => weigh(race, penguin, style, move, player_line))
+  line = expected_line(race)
+  options = moves.map(move => weigh(race, penguin, style, move, line))
   fastest = options.max_by(option => option.score) else panic("a bird can always coast")
   chosen = options.max_by(option => option.score + if option.sends_wide { style.spite } else { 0 })
     else panic("a bird can always coast")
   if not chosen.sends_wide { return Choice { move: chosen.move, mischief: :harmless } }
   Choice { move: chosen.move, mischief: if fastest.sends_wide { :in_passing } else { :on_purpose } }
+}
+
+// Spite has no part in easing off, so if that spoils the player's line, it's only in passing.
+fn ease_off(race: Race, penguin: Penguin) -> Choice {
+  outcome = motion.outcome(race.course, race.bird(penguin).pose, brake)
+  spoils_line = sends_wide(race, brake, outcome, expected_line(race))
+  Choice {
+    move: brake,
+    mischief: if spoils_line { :in_passing } else { :harmless },
+    eases_off: true,
+  }
 }
 
 spec fn must_press_on(bird: Bird) -> Bool {
@@ -87,6 +104,12 @@ spec fn is_well_ahead(race: Race, penguin: Penguin) -> Bool {
     and velocity.downhill >= 2
 }
 
+// A rival goes by these in order, and each step has only the moves that the one before left:
+// 1. Safety. It keeps a move that crashes only if they all do.
+// 2. Easing off. If that's due, and the brake is still among its moves, it brakes.
+// 3. Patience. Once that has run out, it goes downhill if it can.
+// 4. The sea. It finishes if it can, as early as it can.
+// 5. Spite. It takes its best plan, with a bonus for one that sends the player wide.
 pub fn choose(race: Race, penguin: Penguin, style: Style, is_easy: Bool = false) -> Choice
     uses nothing {
   spec pose = race.bird(penguin).pose
@@ -97,9 +120,6 @@ pub fn choose(race: Race, penguin: Penguin, style: Style, is_easy: Bool = false)
   claim every move: Move {
     if is_safe(race.course, pose, move) { is_safe(race.course, pose, result.move) }
   }
-
-  // It's only said to have polished the player's bend if it really does polish some snow.
-  claim if result.mischief != :harmless { changes_snow(race, penguin, result.move) }
 
   // An easy rival that's well ahead eases off, unless that would crash and another move wouldn't.
   spec straight_brake = Move.slide(Nudge { downhill: -1, sideways: 0 })
@@ -114,6 +134,13 @@ pub fn choose(race: Race, penguin: Penguin, style: Style, is_easy: Bool = false)
     not is_safe(race.course, pose, straight_brake) and is_safe(race.course, pose, result.move)
   }
 
+  // One that's out of patience, and slow enough to waddle, never fails to go downhill.
+  claim if race.course.is_passable() and must_press_on(race.bird(penguin)) {
+    motion.outcome(race.course, pose, result.move).gains_on(pose)
+  } by {
+    shortlist.a_slow_bird_can_step_downhill(race.course, pose)
+  }
+
   // One that can reach the sea, and isn't easing off, finishes now, as early as it can.
   claim if race.course.is_passable() and race.bird(penguin).status == :racing {
     every move: Move {
@@ -124,35 +151,16 @@ pub fn choose(race: Race, penguin: Penguin, style: Style, is_easy: Bool = false)
     }
   }
 
-  // One that's out of patience, and slow enough to waddle, never fails to go downhill.
-  claim if race.course.is_passable() and must_press_on(race.bird(penguin)) {
-    motion.outcome(race.course, pose, result.move).gains_on(pose)
-  }
+  // It's only said to have polished the player's bend if it really does polish some snow.
+  claim if result.mischief != :harmless { changes_snow(race, penguin, result.move) }
 
   bird = race.bird(penguin)
   var moves = shortlist.candidates(race.course, bird.pose)
-
-  // A brake that crashes is only a candidate if every other move crashes too.
   if is_easy and is_running_away(bird.pose, race.bird(:you)) and moves.has(brake) {
-    return Choice { ..pick(race, penguin, style, [brake]), eases_off: true }
-  }
-
-  spec (column, row) = (pose.square.column, pose.square.row)
-  spec step = Move.waddle(Nudge {
-    downhill: 1,
-    sideways: if race.course.is_open(column + 1, row) {
-      0
-    } else if race.course.is_open(column + 1, row - 1) {
-      -1
-    } else {
-      1
-    },
-  })
-
-  prove if race.course.is_passable() and must_press_on(race.bird(penguin)) {
-    is_safe(race.course, pose, step) and motion.outcome(race.course, pose, step).gains_on(pose)
+    return ease_off(race, penguin)
   }
 
   if bird.stalls >= patience { moves = shortlist.press_on(race, penguin, moves) }
-  pick(race, penguin, style, shortlist.go_for_the_sea(race, penguin, moves))
+  moves = shortlist.go_for_the_sea(race, penguin, moves)
+  pick(race, penguin, style, moves)
 }

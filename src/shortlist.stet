@@ -1,8 +1,8 @@
 // The steps that narrow down a bird's moves before it weighs them. Each keeps the moves that it
 // prefers, in their order, and keeps them all if there are none of those.
-import ./motion { Move, Pose, is_safe, reaches_sea }
+import ./motion { Move, Nudge, Pose, is_safe, reaches_sea }
 import ./planning { all_moves }
-import ./race { Penguin, Race }
+import ./race { Penguin, Race, is_on_snow }
 import ./slope { Slope }
 
 fn prefer(moves: [Move], is_preferred: fn(Move) -> Bool) -> List<Move> {
@@ -42,6 +42,11 @@ pub fn candidates(course: Slope, pose: Pose) -> List<Move> {
   prefer(allowed, move => motion.outcome(course, pose, move).ending != :crashed)
 }
 
+fn gains_ground(race: Race, penguin: Penguin, move: Move) -> Bool {
+  pose = race.bird(penguin).pose
+  motion.outcome(race.course, pose, move).gains_on(pose)
+}
+
 // Prefers the moves that go further downhill.
 pub fn press_on(race: Race, penguin: Penguin, moves: [Move]) -> List<Move> {
   spec pose = race.bird(penguin).pose
@@ -54,8 +59,36 @@ pub fn press_on(race: Race, penguin: Penguin, moves: [Move]) -> List<Move> {
     }
   }
 
-  start = race.bird(penguin).pose
-  prefer(moves, move => motion.outcome(race.course, start, move).gains_on(start))
+  prefer(moves, move => gains_ground(race, penguin, move))
+}
+
+// So `press_on` always has a move to prefer, if the bird is slow enough to waddle.
+pub proof fn a_slow_bird_can_step_downhill(course: Slope, pose: Pose) {
+  spec can_waddle = is_on_snow(course, pose.square) and motion.is_slow(pose.velocity)
+  claim if course.is_passable() and can_waddle {
+    any move: Move { is_safe_gain(course, pose, move) }
+  }
+
+  // The move is a waddle to whichever of the three squares ahead is open.
+  spec (column, row) = (pose.square.column + 1, pose.square.row)
+  spec sideways = if course.is_open(column, row) {
+    0
+  } else if course.is_open(column, row - 1) {
+    -1
+  } else {
+    1
+  }
+
+  prove if course.is_passable() and can_waddle {
+    is_safe_gain(course, pose, :waddle(Nudge { downhill: 1, sideways }))
+  }
+}
+
+spec fn is_safe_gain(course: Slope, pose: Pose, move: Move) -> Bool {
+  motion.is_allowed(course, pose, move)
+    and if motion.outcome(course, pose, move) returns outcome {
+      outcome.ending != :crashed and outcome.gains_on(pose)
+    }
 }
 
 // Returns none if the move doesn't reach the sea.
