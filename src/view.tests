@@ -40,35 +40,36 @@ test "a slide onto rivals names the last to move, and counts a grade of polish f
     ("..=", [away, away, there], "2,0 M ice"),
   )
   race = Race.starting_at(sketch([snow]), [rivals[0], rivals[1], rivals[2], pose_at(0, 0, 2)])
-  expect forecast(race, slide(0, 0)) == cell
+  expect menu_cell(race, slide(0, 0)) == cell
 }
 
 test "a rival's polish on the landing square can bring a warning" {
   rows = [".....-.....#"]
-  expect forecast(race_on(rows, pose_at(0, 0, 5)), slide(0, 0)) == "5,0 slick"
-  expect forecast(race_on(rows, pose_at(0, 0, 5), pose_at(5, 0)), slide(0, 0)) == "5,0 P then CRASH"
+  expect menu_cell(race_on(rows, pose_at(0, 0, 5)), slide(0, 0)) == "5,0 slick"
+  expect menu_cell(race_on(rows, pose_at(0, 0, 5), pose_at(5, 0)), slide(0, 0))
+    == "5,0 P then CRASH"
 }
 
 test "a dazed rival counts only once it has recovered" {
   poses = [pose_at(2, 0), pose_at(0, 12), pose_at(2, 0, 0, -1), pose_at(0, 0, 2)]
   var race = Race.starting_at(sketch([]), poses)
   expect race.play(:mako, slide(0, 0)).outcome.ending == :crashed
-  expect forecast(race, slide(0, 0)) == "2,0 P slick"
+  expect menu_cell(race, slide(0, 0)) == "2,0 P slick"
   race.recover(:mako)
-  expect forecast(race, slide(0, 0)) == "2,0 M ice"
+  expect menu_cell(race, slide(0, 0)) == "2,0 M ice"
 }
 
 test "a slide that something stops, or that hops over a rival, isn't marked" {
   (snow, cell) = each(("..*", "2,0 stop in drift"), ("...#", "CRASH"), ("", "3,0"))
-  expect forecast(race_on([snow], pose_at(0, 0, 3), pose_at(2, 0)), slide(0, 0)) == cell
+  expect menu_cell(race_on([snow], pose_at(0, 0, 3), pose_at(2, 0)), slide(0, 0)) == cell
 }
 
 test "staying put is marked on a shared square, even in a drift" {
   here = pose_at(0, 0)
-  expect forecast(race_on([], here), slide(0, 0)) == "0,0"
-  expect forecast(race_on([], here, here), slide(0, 0)) == "0,0 P slick"
-  expect forecast(race_on(["*"], here), slide(0, 0)) == "0,0 drift"
-  expect forecast(race_on(["*"], here, here), slide(0, 0)) == "0,0 P"
+  expect menu_cell(race_on([], here), slide(0, 0)) == "0,0"
+  expect menu_cell(race_on([], here, here), slide(0, 0)) == "0,0 P slick"
+  expect menu_cell(race_on(["*"], here), slide(0, 0)) == "0,0 drift"
+  expect menu_cell(race_on(["*"], here, here), slide(0, 0)) == "0,0 P"
 }
 
 test "the menu names no waddle if the only safe slides stay put, or stop in a drift" {
@@ -99,9 +100,9 @@ fn moves_shown_safe(lines: [Text]) -> List<Move> {
 test "whenever the player has a safe move the menu shows one, and all that it shows are safe" (
   seed: Int,
 ) {
-  var ground = terrain.generate(seed), rng = random.new(seed)
-  polish_at_random(edit ground, edit rng)
-  snow = snow_squares(ground)
+  var hillside = terrain.generate(seed), rng = random.new(seed)
+  polish_at_random(edit hillside, edit rng)
+  snow = snow_squares(hillside)
 
   every_move = Letter.all.flat_map(letter => [Move.slide(letter.nudge), :waddle(letter.nudge)])
   for square in rng.sample(snow, 50) {
@@ -110,12 +111,12 @@ test "whenever the player has a safe move the menu shows one, and all that it sh
     pose =
       pose_at(square.column, square.row, rng.between(0, downhill), rng.between(-sideways, sideways))
     safe = every_move.filter(move => {
-      motion.is_allowed(ground, pose, move)
-        and motion.outcome(ground, pose, move).ending != :crashed
+      motion.is_allowed(hillside, pose, move)
+        and motion.outcome(hillside, pose, move).ending != :crashed
     })
 
     rivals = rng.sample(snow, 3).map(at => Pose { square: at })
-    shown = moves_shown_safe(menu(Race.starting_at(ground, rivals + [pose])))
+    shown = moves_shown_safe(menu(Race.starting_at(hillside, rivals + [pose])))
     expect shown.is_empty() == safe.is_empty()
     expect shown.all(move => safe.has(move))
   }
