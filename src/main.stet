@@ -30,7 +30,10 @@ data Options {
 Options is cli.Cli { seed as "--seed N", cup as "--cup N", easy as "--easy" }
 
 // The person at the keyboard, who has quit once they've typed that, or their input has ended.
-type Player { input: io.Reader, has_easy_rivals: Bool = false, has_quit: Bool = false }
+type Player { input: io.Reader, has_quit: Bool = false }
+
+// The kind of game that's being played. `cup` has the races so far, and is none in a single race.
+type Game { has_easy_rivals: Bool, cup: read Cup? }
 
 // Whatever the player does, every rival reaches the sea. So from `last_round` on, the game goes on
 // only while the player is still racing. src/termination.stet has the argument.
@@ -85,22 +88,22 @@ fn Player.ask(edit self, question: Str) -> Command? {
   command
 }
 
-fn print_help(in_cup: Bool, is_easy: Bool) {
+fn print_help(game: Game) {
   Console.print(commentary.help)
-  if is_easy { Console.print("\n{commentary.easy_help}") }
-  if in_cup { Console.print("\n{commentary.cup_help}") }
+  if game.has_easy_rivals { Console.print("\n{commentary.easy_help}") }
+  if game.cup is not none { Console.print("\n{commentary.cup_help}") }
 }
 
 // Asks until the player gives a move that's allowed. Returns none if they give up the race.
-fn ask_for_move(race: Race, cup: read Cup?, edit player: Player) -> Move? {
+fn ask_for_move(race: Race, game: Game, edit player: Player) -> Move? {
   print_lines(view.menu(race))
   loop {
     match player.ask(view.prompt(race)) {
       some(:quit) => return none
-      some(:retire) if cup is not none => return none
-      some(:show_table) if cup is some(so_far) => print_lines(scoreboard.cup_table(so_far))
+      some(:retire) if game.cup is not none => return none
+      some(:show_table) if game.cup is some(cup) => print_lines(scoreboard.cup_table(cup))
       some(:help) => {
-        print_help(in_cup: cup is not none, is_easy: player.has_easy_rivals)
+        print_help(game)
         print_lines(view.course(race) + view.menu(race))
       }
       some(:play(move)) => {
@@ -114,7 +117,7 @@ fn ask_for_move(race: Race, cup: read Cup?, edit player: Player) -> Move? {
   }
 }
 
-fn take_turn(edit race: Race, penguin: Penguin, cup: read Cup?, edit player: Player) {
+fn take_turn(edit race: Race, penguin: Penguin, game: Game, edit player: Player) {
   proved require race.course.is_passable() and race.bird(penguin).is_on_course()
   claim race.course.is_passable() and race.keeps_others(old race, penguin)
   claim race.starting_course == (old race).starting_course
@@ -127,11 +130,11 @@ fn take_turn(edit race: Race, penguin: Penguin, cup: read Cup?, edit player: Pla
     race.recover(penguin)
     Console.print(commentary.dazed(penguin))
   } else if rivals.style_of(penguin) is some(style) {
-    choice = rivals.choose(race, penguin, style, is_easy: player.has_easy_rivals)
+    choice = rivals.choose(race, penguin, style, is_easy: game.has_easy_rivals)
     if choice.eases_off { Console.print(commentary.eased_off(penguin)) }
     leg = race.play(penguin, choice.move)
     Console.print(commentary.describe(penguin, leg) + commentary.aside(choice.mischief))
-  } else if ask_for_move(race, cup, edit player) is some(move) {
+  } else if ask_for_move(race, game, edit player) is some(move) {
     Console.print(commentary.describe(penguin, race.play(penguin, move)))
   } else {
     race.retire(penguin)
@@ -139,7 +142,7 @@ fn take_turn(edit race: Race, penguin: Penguin, cup: read Cup?, edit player: Pla
   }
 }
 
-fn play_round(edit race: Race, cup: read Cup?, edit player: Player) {
+fn play_round(edit race: Race, game: Game, edit player: Player) {
   proved require race.course.is_passable() and are_rivals_on_time(race, race.round)
   claim if succeeds {
     race.course.is_passable() and are_rivals_on_time(race, race.round)
@@ -154,14 +157,13 @@ fn play_round(edit race: Race, cup: read Cup?, edit player: Player) {
   Console.print("\nRound {race.round}")
   for penguin in Penguin.all {
     if penguin == :you { print_lines(view.course(race)) }
-    if race.bird(penguin).is_on_course() { take_turn(edit race, penguin, cup, edit player) }
+    if race.bird(penguin).is_on_course() { take_turn(edit race, penguin, game, edit player) }
   }
 
   race.end_round()
 }
 
-// In a cup, `cup` has the races before this one.
-fn play_race(start: Race, cup: read Cup?, edit player: Player) -> Race {
+fn play_race(start: Race, game: Game, edit player: Player) -> Race {
   proved require start.is_at_start() and is_fit_to_race(start.course)
   claim if succeeds {
     result.is_over() and result.starting_course == start.course and is_fit_to_race(result.course)
@@ -171,39 +173,48 @@ fn play_race(start: Race, cup: read Cup?, edit player: Player) -> Race {
   while not race.is_over() {
     invariant race.course.is_passable() and are_rivals_on_time(race, race.round)
 
-    play_round(edit race, cup, edit player)
+    play_round(edit race, game, edit player)
   }
 
   print_lines(results.report(race))
   race
 }
 
+fn play_single_race(seed: Int, has_easy_rivals: Bool, edit player: Player) {
+  game = Game { has_easy_rivals, cup: none }
+  print_help(game)
+  _ = play_race(Race.new(terrain.generate(seed)), game, edit player)
+}
+
 // Asks until the player starts the next race, or quits.
-fn wait_for_next_race(cup: Cup, edit player: Player) {
+fn wait_for_next_race(game: Game, edit player: Player) {
   while not player.has_quit {
     match player.ask("Next race? (Enter, table, help or quit)") {
       some(:blank) => return
-      some(:show_table) => print_lines(scoreboard.cup_table(cup))
-      some(:help) => print_help(in_cup: true, is_easy: player.has_easy_rivals)
-      none | some(:quit | :retire | :play(_)) => {}
+      some(:show_table) if game.cup is some(cup) => print_lines(scoreboard.cup_table(cup))
+      some(:help) => print_help(game)
+      none | some(:quit | :retire | :show_table | :play(_)) => {}
     }
   }
 }
 
-fn play_cup(first_seed: Int, slopes: SlopeCount, edit player: Player) {
+fn play_cup(first_seed: Int, slopes: SlopeCount, has_easy_rivals: Bool, edit player: Player) {
   // Each race that's played is counted once, just as it ended.
   claim before Cup.record(_, race) { last play_race returned race }
   claim before play_race(_, _, _) { Cup.record.calls.size == play_race.calls.size }
   claim if succeeds { Cup.record.calls.size == play_race.calls.size }
 
   var cup = Cup.new(first_seed, slopes)
+  print_help(Game { has_easy_rivals, cup })
   while not cup.is_complete() and not player.has_quit {
     Console.print("")
     print_lines(scoreboard.opening(cup))
-    cup.record(play_race(cup.next_race(), cup, edit player))
+    cup.record(play_race(cup.next_race(), Game { has_easy_rivals, cup }, edit player))
     Console.print("")
     print_lines(scoreboard.cup_table(cup))
-    if not cup.is_complete() { wait_for_next_race(cup, edit player) }
+    if not cup.is_complete() {
+      wait_for_next_race(Game { has_easy_rivals, cup }, edit player)
+    }
   }
 
   Console.print(scoreboard.last_line(cup))
@@ -214,14 +225,13 @@ fn main() -> u8 {
   seed = options.seed else Random.below(random_seeds)
   level = if options.easy { ", with easy rivals" } else { "" }
   Console.print("BELLY RACE TO SHORE, on slope {seed}{level}\n")
-  print_help(in_cup: options.cup is not none, is_easy: options.easy)
 
-  var player = Player { input: io.stdin(), has_easy_rivals: options.easy }
+  var player = Player { input: io.stdin() }
   {
     if options.cup is some(slopes) {
-      play_cup(seed, slopes, edit player)
+      play_cup(seed, slopes, options.easy, edit player)
     } else {
-      _ = play_race(Race.new(terrain.generate(seed)), none, edit player)
+      play_single_race(seed, options.easy, edit player)
     }
   } catch e {
     return io.report(1, "belly-race: {e}")

@@ -697,7 +697,7 @@ fn expect_rivals_to_finish(course: Slope, poses: [Pose]) {
     var race = Race.starting_at(course, poses), player = Player { input: io.stdin() }
     while not race.is_over() {
       expect race.round <= slope.length + 10  // That's time enough to waddle all the way.
-      play_round(edit race, none, edit player)
+      play_round(edit race, Game { has_easy_rivals: false, cup: none }, edit player)
     }
 
     expect [Penguin.pip, :bruno, :mako].all(rival => race.bird(rival).status is :finished(_))
