@@ -8,6 +8,47 @@ import ./slope { Slope }
 
 fn with_game(scene: fn()) { scenarios.run(main, autostart: false, scene) }
 
+// Types these words, one to a line, and returns what the game printed. A waddle's letter stays
+// beside it, "Enter" is a blank line, and "_" is a space within a line.
+fn play_words(options: Str, words: Str) -> Text {
+  input = words.words().map(word => "{word.trim_prefix("Enter")}\n").join("")
+  game = run_command(options, input: input.replace("waddle\n", "waddle ").replace("_", " "))
+  expect game.exit_code == 0 and game.stderr == ""
+  expect game.stdout.lines().all(line => line.size <= 80)
+  game.stdout
+}
+
+// Returns what's printed from the last time that this appears.
+fn from_last(output: Str, text: Str) -> Text {
+  expect output.contains(text)
+  "{text}{output.split_text(text).last() else panic("a split has a part")}"
+}
+
+// Returns what's printed in this round of the last race that reached it.
+fn round_of(output: Str, round: Int) -> Text {
+  from_last(output, "Round {round}\n").cut_text("\nRound ").0
+}
+
+// Returns the last menu that was printed, up to its prompt.
+fn last_menu(output: Str) -> Text { from_last(output, "You are at").cut_text("\nYour move?").0 }
+
+// Returns the lines that end a single race, below their heading.
+fn finishing_order(output: Str) -> List<Text> {
+  from_last(output, "\nFinishing order\n").lines()[2..].map(line => "{line}")
+}
+
+// Returns the lines that end a cup: its last table, and who won.
+fn cup_result(output: Str) -> List<Text> {
+  from_last(output, "\nCup after ").lines()[1..].map(line => "{line}")
+}
+
+// Returns the lines that say what happened to the player, or why a move was refused.
+fn about_the_player(output: Str) -> List<Text> {
+  output.lines()
+    .filter(line => line.starts_with("You ") and not line.starts_with("You are at"))
+    .map(line => "{line}")
+}
+
 test "a random slope names the seed that repeats it" with scenarios {
   with_game(() => {
     first = run_command("")
@@ -23,18 +64,9 @@ test "a seed has to be a whole number" with scenarios {
   })
 }
 
-// Returns the lines that say what happened to the player, or why a move was refused.
-fn player_story(input: Str) -> List<Text> {
-  game = run_command("--seed 7", input: input)
-  expect game.exit_code == 0 and game.stderr == ""
-  game.stdout.lines()
-    .filter(line => line.starts_with("You ") and not line.starts_with("You are at"))
-    .map(line => "{line}")
-}
-
 test "the player keeps their speed from turn to turn" with scenarios {
   with_game(() => {
-    expect player_story("waddle d\nd\n1 0\ns\nquit\n") == [
+    expect about_the_player(play_words("--seed 7", "waddle d d 1_0 s quit")) == [
       "You waddled to 1,7.",
       "You slid to 2,7.",
       "You slid to 4,7.",
@@ -47,8 +79,7 @@ test "the player keeps their speed from turn to turn" with scenarios {
 
 test "help, nonsense and refused moves don't cost a turn" with scenarios {
   with_game(() => {
-    output = run_command("--seed 7", input: "help\nfly\n\na\nd\n").stdout
-    (first_round, _) = output.cut_text("Round 2")
+    first_round = round_of(play_words("--seed 7", "help fly Enter a d"), 1)
     expect first_round.count("Type one of") == 2
     expect first_round.contains("You can't slide uphill.")
     expect first_round.contains("You slid to 1,7.")
@@ -57,7 +88,7 @@ test "help, nonsense and refused moves don't cost a turn" with scenarios {
 
 test "help explains the menu's warnings" with scenarios {
   with_game(() => {
-    (_, asked) = run_command("--seed 7", input: "help\n").stdout.cut_text("Your move?")
+    (_, asked) = play_words("--seed 7", "help").cut_text("Your move?")
     help = asked else panic("the game asks for a move")
     expect help.contains(`"then CRASH" means`) and help.contains("a rival that you'd land on")
   })
@@ -65,21 +96,12 @@ test "help explains the menu's warnings" with scenarios {
 
 test "a crash costs the next turn" with scenarios {
   with_game(() => {
-    expect player_story("x\nx\ns\n")[1..4] == [
+    expect about_the_player(play_words("--seed 7", "x x s"))[1..4] == [
       "You hit a rock beside 0,9. CRASH!",
       "You saw stars, and missed a turn.",
       "You stayed at 0,9.",
     ]
   })
-}
-
-// Types these letters, one to a line, and returns the round in which the game next asks for a move.
-fn round_after(seed: Int, letters: Str) -> List<Text> {
-  input = letters.words().map(letter => "{letter}\n").join("")
-  output = run_command("--seed {seed}", input: input).stdout
-  (played, _) = output.cut_text("You sat down")
-  round = played.split_text("\nRound ").last() else panic("a split has a part")
-  "Round {round}".lines().map(line => "{line}")
 }
 
 test "the menu shows a rival on the landing square, unless it's dazed or in a drift"
@@ -94,15 +116,15 @@ test "the menu shows a rival on the landing square, unless it's dazed or in a dr
     (145, "e d s c x", "x: 16,7 stop in drift"),
   )
   with_game(() => {
-    lines = round_after(seed, letters)
-    expect lines.any(line => line.split_text("  ").any(part => part.trim() == cell))
+    menu = last_menu(play_words("--seed {seed}", letters))
+    expect menu.lines().any(line => line.split_text("  ").any(part => part.trim() == cell))
   })
 }
 
 test "a move that spoils the player's line is remarked on, as a detour if it was one"
     with scenarios {
   with_game(() => {
-    expect round_after(3094, "e e c")[..4] == [
+    expect round_of(play_words("--seed 3094", "e e c"), 4).lines()[..4] == [
       "Round 4",
       "Pip slid to 14,3. That polished a bend on your line.",
       "Bruno slid to 16,4.",
@@ -113,17 +135,16 @@ test "a move that spoils the player's line is remarked on, as a detour if it was
 
 test "a move that doesn't spoil the player's line gets no remark" with scenarios {
   with_game(() => {
-    expect round_after(3094, "")[..4]
+    expect round_of(play_words("--seed 3094", ""), 1).lines()[..4]
       == ["Round 1", "Pip slid to 5,3.", "Bruno slid to 7,4.", "Mako slid to 3,8."]
   })
 }
 
 test "the rivals finish after the input ends, with the course printed each round" with scenarios {
   with_game(() => {
-    output = run_command("--seed 7").stdout
+    output = play_words("--seed 7", "")
     expect output.count("Splash!") == 3
     expect output.split_text("\nRound ").list()[1..].all(round => round.contains("\n12 ###"))
-    expect output.lines().all(line => line.size <= 80)
   })
 }
 
@@ -142,22 +163,12 @@ test "a player who keeps typing letters gets a race that repeats exactly" (
   seed: Int,
   letters: List<commands.Letter>,
 ) with scenarios {
-  input = letters.map(letter => "{letter.name}\n").join("")
+  words = letters.map(letter => letter.name).join(" ")
   with_game(() => {
-    game = run_command("--seed {seed}", input: input)
-    expect game.exit_code == 0 and game.stdout.contains("\nFinishing order\n  1. ")
-    expect run_command("--seed {seed}", input: input) == game
+    output = play_words("--seed {seed}", words)
+    expect finishing_order(output)[0].starts_with("  1. ")
+    expect play_words("--seed {seed}", words) == output
   })
-}
-
-// Types these words, one to a line, with "Enter" for a blank one, and a waddle's letter beside it.
-// Returns what the game printed.
-fn play_words(options: Str, words: Str) -> Text {
-  input = words.words().map(word => "{word.trim_prefix("Enter")}\n").join("")
-  game = run_command(options, input: input.replace("waddle\n", "waddle "))
-  expect game.exit_code == 0 and game.stderr == ""
-  expect game.stdout.lines().all(line => line.size <= 80)
-  game.stdout
 }
 
 const next_race = "Next race? (Enter, table, help or quit)"
@@ -170,12 +181,6 @@ const table_after_first_race = """
     4. You    0 points, places -
   """
 
-// Returns what's printed from the last time that this appears.
-fn from_last(output: Str, text: Str) -> Text {
-  expect output.contains(text)
-  "{text}{output.split_text(text).last() else panic("a split has a part")}"
-}
-
 test "the table costs no turn, and retiring gives up one race" with scenarios {
   with_game(() => {
     output = play_words("--cup 2 --seed 7", "table retire")
@@ -185,7 +190,7 @@ test "the table costs no turn, and retiring gives up one race" with scenarios {
 
       Round 1
       """)
-    expect output.cut_text("Round 2").0.contains("""
+    expect round_of(output, 1).contains("""
       Cup after 0 of 4 races
         1. Pip    0 points
         1. Bruno  0 points
@@ -229,10 +234,10 @@ test "the second run has a reversed start, on polished snow" with scenarios {
 test "the next slope is fresh, and quitting in the last race completes the cup" with scenarios {
   with_game(() => {
     output = play_words("--cup 2 --seed 7", "table retire d Enter retire Enter retire Enter quit")
-    third = from_last(output, "Race 3 of 4: slope 8, first run").cut_text("Round 2").0
+    third = from_last(output, "Race 3 of 4: slope 8, first run").cut_text("Race 4 of 4").0
     expect third.lines()[1] == "Start: You 6,5, Mako 4,3, Pip 2,9, Bruno 0,7"
-    expect third.contains("You are at 6,5 on fresh snow")
-    expect output.lines().last_items(6) == [
+    expect round_of(third, 1).contains("You are at 6,5 on fresh snow")
+    expect cup_result(output) == [
       "Cup after 4 of 4 races",
       "  1. Pip    14 points, 76.20 rounds, places 3 1 3 1",
       "  2. Bruno  13 points, 77.70 rounds, places 1 3 2 2",
@@ -273,8 +278,8 @@ test "between races, anything but a blank line or quit gets the question again" 
 
 test "a blank line at the player's turn in a cup isn't understood" with scenarios {
   with_game(() => {
-    output = play_words("--cup 1 --seed 7", "Enter d").cut_text("Round 2").0
-    expect output.count("Type one of") == 1 and output.contains("You slid to 1,7.")
+    round = round_of(play_words("--cup 1 --seed 7", "Enter d"), 1)
+    expect round.count("Type one of") == 1 and round.contains("You slid to 1,7.")
   })
 }
 
@@ -302,7 +307,7 @@ test "the player can win a cup, and equal points go by total time" with scenario
       "e d d d x a z s d d w w d x x w w Enter d d w s d d x d x w s s c d d e d",
     )
     expect output.contains("second run\nStart: Bruno 6,5, Pip 4,3, You 2,9, Mako 0,7\n")
-    expect output.lines().last_items(6) == [
+    expect cup_result(output) == [
       "Cup after 2 of 2 races",
       "  1. You    8 points, 32.38 rounds, places 2 1",
       "  2. Mako   8 points, 35.40 rounds, places 1 2",
@@ -356,11 +361,6 @@ test "a random cup names the seed that repeats it" with scenarios {
   })
 }
 
-// Returns what's printed in one round of a race.
-fn round_of(output: Str, round: Int) -> Text {
-  from_last(output, "Round {round}\n").cut_text("\nRound ").0
-}
-
 // Lists the round of each time that a rival eases off.
 fn easing_rounds(output: Str) -> List<Int> {
   var rounds = List<Int>()
@@ -398,7 +398,7 @@ test "an easy rival that's only 4 columns ahead doesn't ease off" with scenarios
       Bruno slid to 10,3.
       Mako slid to 8,8.\n
       """)
-    expect output.lines().last_items(4) == [
+    expect finishing_order(output) == [
       "  1. Mako   16.10 rounds",
       "  2. Pip    22.75 rounds",
       "  3. Bruno  26.10 rounds",
@@ -414,8 +414,7 @@ test "the player can crash, and still beat easy rivals" with scenarios {
     expect round_of(output, 3).contains("Bruno looked back")
     expect easing_rounds(output) == [3, 11, 11, 11, 12, 12, 12, 13, 13, 13, 14, 14, 14]
     expect round_of(output, 12).contains("\nPip slid to 51,6. That polished a bend on your line.\n")
-    expect output.lines().last_items(5) == [
-      "Finishing order",
+    expect finishing_order(output) == [
       "  1. You    17.90 rounds",
       "  2. Mako   18.30 rounds",
       "  3. Bruno  18.50 rounds",
@@ -428,8 +427,12 @@ test "easy rivals race as usual if the player quits at once" with scenarios {
   with_game(() => {
     output = play_words("--easy --seed 14", "quit")
     expect easing_rounds(output) == []
-    expect output.lines().last_items(4)[..3]
-      == ["  1. Bruno  15.30 rounds", "  1. Mako   15.30 rounds", "  3. Pip    15.50 rounds"]
+    expect finishing_order(output) == [
+      "  1. Bruno  15.30 rounds",
+      "  1. Mako   15.30 rounds",
+      "  3. Pip    15.50 rounds",
+      "  -  You    did not finish",
+    ]
     expect from_last(output, "Round 1\n") == from_last(play_words("--seed 14", "quit"), "Round 1\n")
   })
 }
@@ -442,7 +445,7 @@ test "the rivals are easy in every race of a cup" with scenarios {
     )
     expect output.contains("second run\nStart: Pip 6,5, Bruno 4,3, You 2,9, Mako 0,7\n")
     expect output.split_text("Race 2 of 2").map(run => run.count("eased off")) == [1, 5]
-    expect output.lines().last_items(6) == [
+    expect cup_result(output) == [
       "Cup after 2 of 2 races",
       "  1. Mako   10 points, 29.74 rounds, places 1 1",
       "  2. You    6 points, 30.17 rounds, places 2 2",
@@ -471,9 +474,6 @@ test "without --easy, nobody eases off, and the help doesn't speak of it" with s
     expect not output.lower_ascii().contains("eas")
   })
 }
-
-// Returns the last menu that was printed, up to its prompt.
-fn last_menu(output: Str) -> Text { from_last(output, "You are at").cut_text("\nYour move?").0 }
 
 test "when no slide is safe, the menu ends with the waddles that go downhill" with scenarios {
   (options, words, place, waddles) = each(
@@ -534,7 +534,7 @@ test "a rival takes the sea, and the win, over a detour" with scenarios {
       """)
     expect round_of(output, 32)
       .contains("Pip looked back, and eased off.\nPip slid into the sea. Splash!\n")
-    expect output.lines().last_items(4) == [
+    expect finishing_order(output) == [
       "  1. Bruno  30.90 rounds",
       "  2. Mako   30.91 rounds",
       "  3. Pip    31.37 rounds",
@@ -550,7 +550,7 @@ test "a rival takes the sea over a detour into a drift" with scenarios {
       "d d c q w d d a d e s x waddle c d x x d e q q d d d d x s c x c",
     )
     expect round_of(output, 28).contains("\nBruno slid into the sea. Splash!\n")
-    expect output.lines().last_items(4) == [
+    expect finishing_order(output) == [
       "  1. Mako   26.50 rounds",
       "  2. Pip    27.50 rounds",
       "  3. Bruno  27.62 rounds",
@@ -563,7 +563,7 @@ test "a slide into the sea can still earn a remark" with scenarios {
   with_game(() => {
     output = play_words("--seed 51", "e d c x d a d waddle e d d d d s waddle e d d d e c w s")
     expect output.contains("\nPip slid into the sea. Splash! That polished a bend on your line.\n")
-    expect output.lines().last_items(4) == [
+    expect finishing_order(output) == [
       "  1. Mako   16.70 rounds",
       "  2. Pip    17.91 rounds",
       "  3. You    21.07 rounds",
@@ -693,6 +693,7 @@ test "polish that's laid after every rival is home reaches the second run" with 
 
 // Plays the game's own rounds from these poses. There's no input, so the player quits at once.
 fn expect_rivals_to_finish(course: Slope, poses: [Pose]) {
+  // Standard input may be a file, so its reader needs a disk too, though nothing is read from it.
   with Stdin = FakeStdin.new([]), Fs, Disk, FileInfo, FileControl = FakeDisk.new() {
     var race = Race.starting_at(course, poses), player = Player { input: io.stdin() }
     while not race.is_over() {
