@@ -49,6 +49,8 @@ fn about_the_player(output: Str) -> List<Text> {
     .map(line => "{line}")
 }
 
+// ---- A single race ----
+
 test "a random slope names the seed that repeats it" with scenarios {
   with_game(() => {
     first = run_command("")
@@ -77,6 +79,64 @@ test "the player keeps their speed from turn to turn" with scenarios {
   })
 }
 
+test "a crash costs the next turn" with scenarios {
+  with_game(() => {
+    expect about_the_player(play_words("--seed 7", "x x s"))[1..4] == [
+      "You hit a rock beside 0,9. CRASH!",
+      "You saw stars, and missed a turn.",
+      "You stayed at 0,9.",
+    ]
+  })
+}
+
+test "the rivals finish after the input ends, with the course printed each round" with scenarios {
+  with_game(() => {
+    output = play_words("--seed 7", "")
+    expect output.count("Splash!") == 3
+    expect output.split_text("\nRound ").list()[1..].all(round => round.contains("\n12 ###"))
+  })
+}
+
+test "a player who keeps typing letters gets a race that repeats exactly" (
+  seed: Int,
+  letters: List<commands.Letter>,
+) with scenarios {
+  words = letters.map(letter => letter.name).join(" ")
+  with_game(() => {
+    output = play_words("--seed {seed}", words)
+    expect finishing_order(output)[0].starts_with("  1. ")
+    expect play_words("--seed {seed}", words) == output
+  })
+}
+
+// ---- What the player types ----
+
+test "the prompt is shown before the game waits for a line" with scenarios {
+  with_game(() => {
+    game = start_command("--seed 7")
+    expect becomes_true(1s, () => game.stdout().count("Your move?") == 1)
+    game.type_text("d\n")
+    expect becomes_true(1s, () => game.stdout().count("Your move?") == 2)
+    game.close_input()
+    expect game.wait_for_exit(1m) == 0
+  })
+}
+
+test "capitals, extra spaces, CR LF and a missing last line ending are all read" with scenarios {
+  with_game(() => {
+    game = run_command("--seed 7", input: "D\r\n  1   0 \r\nWADDLE  d\r\n-1 0\r\nwaddle 1 -1")
+    answers = game.stdout.split_text("help or quit)\n").map(rest => "{rest.cut('\n').0}")
+    expect answers[1..] == [
+      "You slid to 1,7.",
+      "You slid to 3,7.",
+      "You're going too fast to stand up. Slow down first.",
+      "You slid to 4,7.",
+      "You waddled to 5,6.",
+      "You sat down to watch the others finish.",
+    ]
+  })
+}
+
 test "help, nonsense and refused moves don't cost a turn" with scenarios {
   with_game(() => {
     first_round = round_of(play_words("--seed 7", "help fly Enter a d"), 1)
@@ -86,6 +146,8 @@ test "help, nonsense and refused moves don't cost a turn" with scenarios {
   })
 }
 
+// ---- The menu ----
+
 test "help explains the menu's warnings" with scenarios {
   with_game(() => {
     (_, asked) = play_words("--seed 7", "help").cut_text("Your move?")
@@ -94,13 +156,40 @@ test "help explains the menu's warnings" with scenarios {
   })
 }
 
-test "a crash costs the next turn" with scenarios {
+test "at top speed, each refusal has its own label and reason" with scenarios {
   with_game(() => {
-    expect about_the_player(play_words("--seed 7", "x x s"))[1..4] == [
-      "You hit a rock beside 0,9. CRASH!",
-      "You saw stars, and missed a turn.",
-      "You stayed at 0,9.",
-    ]
+    round = round_of(play_words("--seed 6", "d d e e e w d e waddle d"), 6)
+    prompt = "Your move? (a letter, help or quit)"
+    expect round.ends_with("""
+      You are at 15,1 on fresh snow, going 5 downhill and 3 north.
+                 brake -1               coast 0                paddle +1
+      north -1   q: (too sharp)         w: (too sharp)         e: (too fast)
+      hold   0   a: 16,0 stop in drift  s: 16,0 stop in drift  d: (too fast)
+      south +1   z: 16,0 stop in drift  x: 16,0 stop in drift  c: (too fast)
+      {prompt}
+      You can't go sideways any faster.
+      {prompt}
+      You can't paddle any faster.
+      {prompt}
+      You can't paddle any faster.
+      {prompt}
+      You're going too fast to stand up. Slow down first.
+      {prompt}
+      You sat down to watch the others finish.\n
+      """)
+  })
+}
+
+test "a slide that's uphill and has no grip is refused for its grip" with scenarios {
+  (letter, label, reason) = each(
+    ("a", "uphill", "You can't slide uphill."),
+    ("q", "no grip", "No grip! Slick snow allows one change at a time, and ice no steering."),
+  )
+  with_game(() => {
+    output = play_words("--seed 293", "d e c e d x w {letter}")
+    expect last_menu(output).starts_with("You are at 24,4 on ice (glide +2), going 0 downhill.")
+    expect last_menu(output).contains(" {letter}: ({label})")
+    expect round_of(output, 9).contains("help or quit)\n{reason}\nYour move?")
   })
 }
 
@@ -121,6 +210,76 @@ test "the menu shows a rival on the landing square, unless it's dazed or in a dr
   })
 }
 
+test "the forecast names the wrong ground if the rival waddles off" with scenarios {
+  with_game(() => {
+    output = play_words("--seed 3552", "d c e e d w")
+    expect round_of(output, 6).contains(" w: 21,4 P slick ")
+    expect round_of(output, 7).contains("\nPip waddled to 20,4.\n")
+    expect round_of(output, 7).contains("\nYou are at 21,4 on fresh snow")
+  })
+}
+
+test "the forecast misses a crash that polish elsewhere brings" with scenarios {
+  with_game(() => {
+    output = play_words("--seed 2441", "e c c c e q")
+    expect round_of(output, 6).contains(" q: 19,10  ")
+    expect round_of(output, 7).count(": CRASH") == 9
+  })
+}
+
+test "the forecast's warning is a false alarm if the rival waddles off" with scenarios {
+  with_game(() => {
+    output = play_words("--seed 559", "d c d d w q")
+    expect round_of(output, 6).contains(" q: 18,9 B then CRASH ")
+    expect round_of(output, 7).contains("\nBruno waddled to 19,8.\n")
+    expect round_of(output, 7).contains(" q: 20,7 M slick ")
+  })
+}
+
+test "when no slide is safe, the menu ends with the waddles that go downhill" with scenarios {
+  (options, words, place, waddles) = each(
+    ("--seed 293", "d e c e d x w", "24,4 on ice", "waddle c"),
+    ("--cup 1 --seed 293", "d e c e d x w", "24,4 on ice", "waddle c"),
+    ("--easy --seed 490", "c d w d w d a e", "22,6 on ice", "waddle e, waddle d, waddle c"),
+    ("--seed 255", "e d d z a", "10,4 on slick snow", "waddle c"),
+  )
+  with_game(() => {
+    menu = last_menu(play_words(options, words))
+    expect menu.starts_with("You are at {place}")
+    expect menu.lines()[5..] == ["No slide is safe, but you can step downhill: {waddles}"]
+  })
+}
+
+test "help repeats the way out, and a refused move doesn't" with scenarios {
+  with_game(() => {
+    round = round_of(play_words("--seed 293", "d e c e d x w help waddle e waddle c"), 9)
+    prompt = "Your move? (a letter, waddle and a letter, help or quit)"
+    ending = """
+      south +1   z: (no grip)           x: (no grip)           c: (no grip)
+      No slide is safe, but you can step downhill: waddle c
+      {prompt}
+      """
+    expect round.count(ending) == 2
+    expect round.ends_with("{ending}\nThere's a rock in the way.\n{prompt}\nYou waddled to 25,5.\n")
+  })
+}
+
+test "the menu names no waddle when a slide is safe, or the player is too fast" with scenarios {
+  (seed, words, place, cell, crashes) = each(
+    (293, "d e c e d x w waddle c", "25,5", "s: 27,5 slick", 0),
+    (255, "e d d z a waddle c", "11,5", "x: 12,6 slick", 3),
+    (2441, "e c c c e q", "19,10", "going 4 downhill", 9),
+    (559, "d c d d w", "15,10", "q: 18,9 B then CRASH", 8),
+  )
+  with_game(() => {
+    menu = last_menu(play_words("--seed {seed}", words))
+    expect menu.starts_with("You are at {place}") and menu.contains(cell)
+    expect menu.count(": CRASH") == crashes and menu.lines().size == 5
+  })
+}
+
+// ---- The rivals ----
+
 test "a move that spoils the player's line is remarked on, as a detour if it was one"
     with scenarios {
   with_game(() => {
@@ -140,36 +299,249 @@ test "a move that doesn't spoil the player's line gets no remark" with scenarios
   })
 }
 
-test "the rivals finish after the input ends, with the course printed each round" with scenarios {
+test "a detour can lead a rival into a crash" with scenarios {
   with_game(() => {
-    output = play_words("--seed 7", "")
-    expect output.count("Splash!") == 3
-    expect output.split_text("\nRound ").list()[1..].all(round => round.contains("\n12 ###"))
+    output = play_words("--seed 294", "d e d d")
+    expect round_of(output, 4)
+      .contains("\nBruno slid to 16,1. A detour, just to polish your bend!\n")
+    expect round_of(output, 5).contains("\nBruno hit a rock beside 18,1. CRASH!\n")
   })
 }
 
-test "the prompt is shown before the game waits for a line" with scenarios {
+test "a rival takes the sea, and the win, over a detour" with scenarios {
   with_game(() => {
-    game = start_command("--seed 7")
-    expect becomes_true(1s, () => game.stdout().count("Your move?") == 1)
-    game.type_text("d\n")
-    expect becomes_true(1s, () => game.stdout().count("Your move?") == 2)
-    game.close_input()
-    expect game.wait_for_exit(1m) == 0
+    output = play_words(
+      "--easy --seed 60709",
+      """
+        d waddle e d waddle q waddle s e d x w c x x c waddle c c waddle e
+        e s d d d x d s s w x z x quit
+        """,
+    )
+    expect round_of(output, 31).starts_with("""
+      Round 31
+      Pip slid to 70,7. A detour, just to polish your bend!
+      Bruno slid into the sea. Splash!
+      Mako slid into the sea. Splash!\n
+      """)
+    expect round_of(output, 32)
+      .contains("Pip looked back, and eased off.\nPip slid into the sea. Splash!\n")
+    expect finishing_order(output) == [
+      "  1. Bruno  30.90 rounds",
+      "  2. Mako   30.91 rounds",
+      "  3. Pip    31.37 rounds",
+      "  -  You    did not finish",
+    ]
   })
 }
 
-test "a player who keeps typing letters gets a race that repeats exactly" (
-  seed: Int,
-  letters: List<commands.Letter>,
-) with scenarios {
-  words = letters.map(letter => letter.name).join(" ")
+test "a rival takes the sea over a detour into a drift" with scenarios {
   with_game(() => {
-    output = play_words("--seed {seed}", words)
-    expect finishing_order(output)[0].starts_with("  1. ")
-    expect play_words("--seed {seed}", words) == output
+    output = play_words(
+      "--easy --seed 30345",
+      "d d c q w d d a d e s x waddle c d x x d e q q d d d d x s c x c",
+    )
+    expect round_of(output, 28).contains("\nBruno slid into the sea. Splash!\n")
+    expect finishing_order(output) == [
+      "  1. Mako   26.50 rounds",
+      "  2. Pip    27.50 rounds",
+      "  3. Bruno  27.62 rounds",
+      "  4. You    28.75 rounds",
+    ]
   })
 }
+
+test "a slide into the sea can still earn a remark" with scenarios {
+  with_game(() => {
+    output = play_words("--seed 51", "e d c x d a d waddle e d d d d s waddle e d d d e c w s")
+    expect output.contains("\nPip slid into the sea. Splash! That polished a bend on your line.\n")
+    expect finishing_order(output) == [
+      "  1. Mako   16.70 rounds",
+      "  2. Pip    17.91 rounds",
+      "  3. You    21.07 rounds",
+      "  4. Bruno  23.58 rounds",
+    ]
+  })
+}
+
+test "spite can still choose between equally early ways into the sea" with scenarios {
+  with_game(() => {
+    output = play_words("--seed 6224", "d e d q s x x d d w s w x x a waddle c waddle e e d w x")
+    expect output.contains(
+      "\nMako slid into the sea. Splash! A detour, just to polish your bend!\n"
+    )
+    expect output.contains("  3. Mako   17.62 rounds")
+  })
+}
+
+// Plays the game's own rounds from these poses. There's no input, so the player quits at once.
+fn expect_rivals_to_finish(course: Slope, poses: [Pose]) {
+  // Standard input may be a file, so its reader needs a disk too, though nothing is read from it.
+  with Stdin = FakeStdin.new([]), Fs, Disk, FileInfo, FileControl = FakeDisk.new() {
+    var race = Race.starting_at(course, poses), player = Player { input: io.stdin() }
+    while not race.is_over() {
+      expect race.round <= slope.length + 10  // That's time enough to waddle all the way.
+      play_round(edit race, Game { has_easy_rivals: false, cup: none }, edit player)
+    }
+
+    expect [Penguin.pip, :bruno, :mako].all(rival => race.bird(rival).status is :finished(_))
+  }
+}
+
+test "a rival doesn't wait forever behind a player who quit on its only way down" {
+  (seed, pip, you) = each(
+    (2, pose_at(43, 11), pose_at(44, 10)),
+    (37, pose_at(41, 11), pose_at(42, 10)),
+    (274, pose_at(62, 3), pose_at(63, 4)),
+  )
+  course = terrain.generate(seed)
+  by_the_sea = pose_at(71, course.columns[71].find(:fresh) else panic("the valley has an end"))
+  expect_rivals_to_finish(course, [pip, by_the_sea, by_the_sea, you])
+}
+
+test "the rivals finish from any places and speeds, however the snow is polished" (seed: Int) {
+  set_time_limit(120s)
+  var course = terrain.generate(seed), rng = random.new(seed)
+  polish_at_random(edit course, edit rng)
+  snow = snow_squares(course)
+
+  // The birds start close together, so that they get in each other's way.
+  first = rng.below(snow.size - 20)
+  poses = Penguin.all.map(_ => {
+    square = snow[first + rng.below(21)]
+    pose_at(square.column, square.row, rng.between(0, 5), rng.between(-3, 3))
+  })
+
+  expect_rivals_to_finish(course, poses)
+}
+
+// ---- Easy rivals ----
+
+// Lists the round of each time that a rival eases off.
+fn easing_rounds(output: Str) -> List<Int> {
+  var rounds = List<Int>()
+  for round, text in output.split_text("\nRound ").list() {
+    rounds.grow_by(text.count("eased off"), round)
+  }
+
+  rounds
+}
+
+test "easy rivals ease off from exactly 5 columns ahead, until the player quits" with scenarios {
+  with_game(() => {
+    output = play_words("--easy --seed 7", "s s s quit")
+    expect output.lines()[0] == "BELLY RACE TO SHORE, on slope 7, with easy rivals"
+    expect round_of(output, 3).starts_with("""
+      Round 3
+      Pip looked back, and eased off.
+      Pip slid to 8,3.
+      Bruno looked back, and eased off.
+      Bruno slid to 10,3.
+      Mako looked back, and eased off.
+      Mako slid to 6,9.\n
+      """)
+    expect easing_rounds(output) == [3, 3, 3]
+  })
+}
+
+test "an easy rival that's only 4 columns ahead doesn't ease off" with scenarios {
+  with_game(() => {
+    output = play_words("--easy --seed 7", "d d d quit")
+    expect round_of(output, 3).starts_with("""
+      Round 3
+      Pip slid to 10,2.
+      Bruno looked back, and eased off.
+      Bruno slid to 10,3.
+      Mako slid to 8,8.\n
+      """)
+    expect finishing_order(output) == [
+      "  1. Mako   16.10 rounds",
+      "  2. Pip    22.75 rounds",
+      "  3. Bruno  26.10 rounds",
+      "  -  You    did not finish",
+    ]
+  })
+}
+
+test "the player can crash, and still beat easy rivals" with scenarios {
+  with_game(() => {
+    output = play_words("--easy --seed 14", "e d c d d s s x a d d d s w d e x")
+    expect round_of(output, 9).contains("You hit a rock")
+    expect round_of(output, 3).contains("Bruno looked back")
+    expect easing_rounds(output) == [3, 11, 11, 11, 12, 12, 12, 13, 13, 13, 14, 14, 14]
+    expect round_of(output, 12).contains("\nPip slid to 51,6. That polished a bend on your line.\n")
+    expect finishing_order(output) == [
+      "  1. You    17.90 rounds",
+      "  2. Mako   18.30 rounds",
+      "  3. Bruno  18.50 rounds",
+      "  4. Pip    19.62 rounds",
+    ]
+  })
+}
+
+test "easy rivals race as usual if the player quits at once" with scenarios {
+  with_game(() => {
+    output = play_words("--easy --seed 14", "quit")
+    expect easing_rounds(output) == []
+    expect finishing_order(output) == [
+      "  1. Bruno  15.30 rounds",
+      "  1. Mako   15.30 rounds",
+      "  3. Pip    15.50 rounds",
+      "  -  You    did not finish",
+    ]
+    expect from_last(output, "Round 1\n") == from_last(play_words("--seed 14", "quit"), "Round 1\n")
+  })
+}
+
+test "the rivals are easy in every race of a cup" with scenarios {
+  with_game(() => {
+    output = play_words(
+      "--easy --cup 1 --seed 9",
+      "e d c d d s s s x w s s s s q d Enter d d e e s c d w d d d s s s s",
+    )
+    expect output.contains("second run\nStart: Pip 6,5, Bruno 4,3, You 2,9, Mako 0,7\n")
+    expect output.split_text("Race 2 of 2").map(run => run.count("eased off")) == [1, 5]
+    expect cup_result(output) == [
+      "Cup after 2 of 2 races",
+      "  1. Mako   10 points, 29.74 rounds, places 1 1",
+      "  2. You    6 points, 30.17 rounds, places 2 2",
+      "  3. Pip    3 points, 31.85 rounds, places 4 3",
+      "  4. Bruno  3 points, 33.51 rounds, places 3 4",
+      "Mako won the cup!",
+    ]
+  })
+}
+
+test "with --easy, every help says when a rival eases off" with scenarios {
+  (options, words, helps) = each(("", "help", 2), ("--cup 1", "help retire help", 3))
+  with_game(() => {
+    output = play_words("--easy --seed {Int.min_value()} {options}", words)
+    for topic in ["eases off if it's at least 5 columns ahead", "at least 2 downhill"] {
+      expect output.count(topic) == helps
+    }
+  })
+}
+
+test "without --easy, nobody eases off, and the help doesn't speak of it" with scenarios {
+  (options, words) = each(("", "s s s quit"), ("", "help"), ("--cup 1", "s s s help retire help"))
+  with_game(() => {
+    output = play_words("--seed 7 {options}", words)
+    expect output.lines()[0] == "BELLY RACE TO SHORE, on slope 7"
+    expect not output.lower_ascii().contains("eas")
+  })
+}
+
+test "easing off can lead a rival into a crash" with scenarios {
+  with_game(() => {
+    output = play_words("--easy --seed 831", "d d q a")
+    eased_off = "Pip looked back, and eased off."
+    expect round_of(output, 4).starts_with("Round 4\n{eased_off}\nPip slid to 12,8.\n")
+    expect round_of(output, 5)
+      .starts_with("Round 5\n{eased_off}\nPip hit a rock beside 12,8. CRASH!\n")
+    expect round_of(output, 6).starts_with("Round 6\nPip saw stars, and missed a turn.\n")
+  })
+}
+
+// ---- The cup ----
 
 const next_race = "Next race? (Enter, table, help or quit)"
 
@@ -361,325 +733,6 @@ test "a random cup names the seed that repeats it" with scenarios {
   })
 }
 
-// Lists the round of each time that a rival eases off.
-fn easing_rounds(output: Str) -> List<Int> {
-  var rounds = List<Int>()
-  for round, text in output.split_text("\nRound ").list() {
-    rounds.grow_by(text.count("eased off"), round)
-  }
-
-  rounds
-}
-
-test "easy rivals ease off from exactly 5 columns ahead, until the player quits" with scenarios {
-  with_game(() => {
-    output = play_words("--easy --seed 7", "s s s quit")
-    expect output.lines()[0] == "BELLY RACE TO SHORE, on slope 7, with easy rivals"
-    expect round_of(output, 3).starts_with("""
-      Round 3
-      Pip looked back, and eased off.
-      Pip slid to 8,3.
-      Bruno looked back, and eased off.
-      Bruno slid to 10,3.
-      Mako looked back, and eased off.
-      Mako slid to 6,9.\n
-      """)
-    expect easing_rounds(output) == [3, 3, 3]
-  })
-}
-
-test "an easy rival that's only 4 columns ahead doesn't ease off" with scenarios {
-  with_game(() => {
-    output = play_words("--easy --seed 7", "d d d quit")
-    expect round_of(output, 3).starts_with("""
-      Round 3
-      Pip slid to 10,2.
-      Bruno looked back, and eased off.
-      Bruno slid to 10,3.
-      Mako slid to 8,8.\n
-      """)
-    expect finishing_order(output) == [
-      "  1. Mako   16.10 rounds",
-      "  2. Pip    22.75 rounds",
-      "  3. Bruno  26.10 rounds",
-      "  -  You    did not finish",
-    ]
-  })
-}
-
-test "the player can crash, and still beat easy rivals" with scenarios {
-  with_game(() => {
-    output = play_words("--easy --seed 14", "e d c d d s s x a d d d s w d e x")
-    expect round_of(output, 9).contains("You hit a rock")
-    expect round_of(output, 3).contains("Bruno looked back")
-    expect easing_rounds(output) == [3, 11, 11, 11, 12, 12, 12, 13, 13, 13, 14, 14, 14]
-    expect round_of(output, 12).contains("\nPip slid to 51,6. That polished a bend on your line.\n")
-    expect finishing_order(output) == [
-      "  1. You    17.90 rounds",
-      "  2. Mako   18.30 rounds",
-      "  3. Bruno  18.50 rounds",
-      "  4. Pip    19.62 rounds",
-    ]
-  })
-}
-
-test "easy rivals race as usual if the player quits at once" with scenarios {
-  with_game(() => {
-    output = play_words("--easy --seed 14", "quit")
-    expect easing_rounds(output) == []
-    expect finishing_order(output) == [
-      "  1. Bruno  15.30 rounds",
-      "  1. Mako   15.30 rounds",
-      "  3. Pip    15.50 rounds",
-      "  -  You    did not finish",
-    ]
-    expect from_last(output, "Round 1\n") == from_last(play_words("--seed 14", "quit"), "Round 1\n")
-  })
-}
-
-test "the rivals are easy in every race of a cup" with scenarios {
-  with_game(() => {
-    output = play_words(
-      "--easy --cup 1 --seed 9",
-      "e d c d d s s s x w s s s s q d Enter d d e e s c d w d d d s s s s",
-    )
-    expect output.contains("second run\nStart: Pip 6,5, Bruno 4,3, You 2,9, Mako 0,7\n")
-    expect output.split_text("Race 2 of 2").map(run => run.count("eased off")) == [1, 5]
-    expect cup_result(output) == [
-      "Cup after 2 of 2 races",
-      "  1. Mako   10 points, 29.74 rounds, places 1 1",
-      "  2. You    6 points, 30.17 rounds, places 2 2",
-      "  3. Pip    3 points, 31.85 rounds, places 4 3",
-      "  4. Bruno  3 points, 33.51 rounds, places 3 4",
-      "Mako won the cup!",
-    ]
-  })
-}
-
-test "with --easy, every help says when a rival eases off" with scenarios {
-  (options, words, helps) = each(("", "help", 2), ("--cup 1", "help retire help", 3))
-  with_game(() => {
-    output = play_words("--easy --seed {Int.min_value()} {options}", words)
-    for topic in ["eases off if it's at least 5 columns ahead", "at least 2 downhill"] {
-      expect output.count(topic) == helps
-    }
-  })
-}
-
-test "without --easy, nobody eases off, and the help doesn't speak of it" with scenarios {
-  (options, words) = each(("", "s s s quit"), ("", "help"), ("--cup 1", "s s s help retire help"))
-  with_game(() => {
-    output = play_words("--seed 7 {options}", words)
-    expect output.lines()[0] == "BELLY RACE TO SHORE, on slope 7"
-    expect not output.lower_ascii().contains("eas")
-  })
-}
-
-test "when no slide is safe, the menu ends with the waddles that go downhill" with scenarios {
-  (options, words, place, waddles) = each(
-    ("--seed 293", "d e c e d x w", "24,4 on ice", "waddle c"),
-    ("--cup 1 --seed 293", "d e c e d x w", "24,4 on ice", "waddle c"),
-    ("--easy --seed 490", "c d w d w d a e", "22,6 on ice", "waddle e, waddle d, waddle c"),
-    ("--seed 255", "e d d z a", "10,4 on slick snow", "waddle c"),
-  )
-  with_game(() => {
-    menu = last_menu(play_words(options, words))
-    expect menu.starts_with("You are at {place}")
-    expect menu.lines()[5..] == ["No slide is safe, but you can step downhill: {waddles}"]
-  })
-}
-
-test "help repeats the way out, and a refused move doesn't" with scenarios {
-  with_game(() => {
-    round = round_of(play_words("--seed 293", "d e c e d x w help waddle e waddle c"), 9)
-    prompt = "Your move? (a letter, waddle and a letter, help or quit)"
-    ending = """
-      south +1   z: (no grip)           x: (no grip)           c: (no grip)
-      No slide is safe, but you can step downhill: waddle c
-      {prompt}
-      """
-    expect round.count(ending) == 2
-    expect round.ends_with("{ending}\nThere's a rock in the way.\n{prompt}\nYou waddled to 25,5.\n")
-  })
-}
-
-test "the menu names no waddle when a slide is safe, or the player is too fast" with scenarios {
-  (seed, words, place, cell, crashes) = each(
-    (293, "d e c e d x w waddle c", "25,5", "s: 27,5 slick", 0),
-    (255, "e d d z a waddle c", "11,5", "x: 12,6 slick", 3),
-    (2441, "e c c c e q", "19,10", "going 4 downhill", 9),
-    (559, "d c d d w", "15,10", "q: 18,9 B then CRASH", 8),
-  )
-  with_game(() => {
-    menu = last_menu(play_words("--seed {seed}", words))
-    expect menu.starts_with("You are at {place}") and menu.contains(cell)
-    expect menu.count(": CRASH") == crashes and menu.lines().size == 5
-  })
-}
-
-test "a rival takes the sea, and the win, over a detour" with scenarios {
-  with_game(() => {
-    output = play_words(
-      "--easy --seed 60709",
-      """
-        d waddle e d waddle q waddle s e d x w c x x c waddle c c waddle e
-        e s d d d x d s s w x z x quit
-        """,
-    )
-    expect round_of(output, 31).starts_with("""
-      Round 31
-      Pip slid to 70,7. A detour, just to polish your bend!
-      Bruno slid into the sea. Splash!
-      Mako slid into the sea. Splash!\n
-      """)
-    expect round_of(output, 32)
-      .contains("Pip looked back, and eased off.\nPip slid into the sea. Splash!\n")
-    expect finishing_order(output) == [
-      "  1. Bruno  30.90 rounds",
-      "  2. Mako   30.91 rounds",
-      "  3. Pip    31.37 rounds",
-      "  -  You    did not finish",
-    ]
-  })
-}
-
-test "a rival takes the sea over a detour into a drift" with scenarios {
-  with_game(() => {
-    output = play_words(
-      "--easy --seed 30345",
-      "d d c q w d d a d e s x waddle c d x x d e q q d d d d x s c x c",
-    )
-    expect round_of(output, 28).contains("\nBruno slid into the sea. Splash!\n")
-    expect finishing_order(output) == [
-      "  1. Mako   26.50 rounds",
-      "  2. Pip    27.50 rounds",
-      "  3. Bruno  27.62 rounds",
-      "  4. You    28.75 rounds",
-    ]
-  })
-}
-
-test "a slide into the sea can still earn a remark" with scenarios {
-  with_game(() => {
-    output = play_words("--seed 51", "e d c x d a d waddle e d d d d s waddle e d d d e c w s")
-    expect output.contains("\nPip slid into the sea. Splash! That polished a bend on your line.\n")
-    expect finishing_order(output) == [
-      "  1. Mako   16.70 rounds",
-      "  2. Pip    17.91 rounds",
-      "  3. You    21.07 rounds",
-      "  4. Bruno  23.58 rounds",
-    ]
-  })
-}
-
-test "spite can still choose between equally early ways into the sea" with scenarios {
-  with_game(() => {
-    output = play_words("--seed 6224", "d e d q s x x d d w s w x x a waddle c waddle e e d w x")
-    expect output.contains(
-      "\nMako slid into the sea. Splash! A detour, just to polish your bend!\n"
-    )
-    expect output.contains("  3. Mako   17.62 rounds")
-  })
-}
-
-test "at top speed, each refusal has its own label and reason" with scenarios {
-  with_game(() => {
-    round = round_of(play_words("--seed 6", "d d e e e w d e waddle d"), 6)
-    prompt = "Your move? (a letter, help or quit)"
-    expect round.ends_with("""
-      You are at 15,1 on fresh snow, going 5 downhill and 3 north.
-                 brake -1               coast 0                paddle +1
-      north -1   q: (too sharp)         w: (too sharp)         e: (too fast)
-      hold   0   a: 16,0 stop in drift  s: 16,0 stop in drift  d: (too fast)
-      south +1   z: 16,0 stop in drift  x: 16,0 stop in drift  c: (too fast)
-      {prompt}
-      You can't go sideways any faster.
-      {prompt}
-      You can't paddle any faster.
-      {prompt}
-      You can't paddle any faster.
-      {prompt}
-      You're going too fast to stand up. Slow down first.
-      {prompt}
-      You sat down to watch the others finish.\n
-      """)
-  })
-}
-
-test "a slide that's uphill and has no grip is refused for its grip" with scenarios {
-  (letter, label, reason) = each(
-    ("a", "uphill", "You can't slide uphill."),
-    ("q", "no grip", "No grip! Slick snow allows one change at a time, and ice no steering."),
-  )
-  with_game(() => {
-    output = play_words("--seed 293", "d e c e d x w {letter}")
-    expect last_menu(output).starts_with("You are at 24,4 on ice (glide +2), going 0 downhill.")
-    expect last_menu(output).contains(" {letter}: ({label})")
-    expect round_of(output, 9).contains("help or quit)\n{reason}\nYour move?")
-  })
-}
-
-test "capitals, extra spaces, CR LF and a missing last line ending are all read" with scenarios {
-  with_game(() => {
-    game = run_command("--seed 7", input: "D\r\n  1   0 \r\nWADDLE  d\r\n-1 0\r\nwaddle 1 -1")
-    answers = game.stdout.split_text("help or quit)\n").map(rest => "{rest.cut('\n').0}")
-    expect answers[1..] == [
-      "You slid to 1,7.",
-      "You slid to 3,7.",
-      "You're going too fast to stand up. Slow down first.",
-      "You slid to 4,7.",
-      "You waddled to 5,6.",
-      "You sat down to watch the others finish.",
-    ]
-  })
-}
-
-test "the forecast names the wrong ground if the rival waddles off" with scenarios {
-  with_game(() => {
-    output = play_words("--seed 3552", "d c e e d w")
-    expect round_of(output, 6).contains(" w: 21,4 P slick ")
-    expect round_of(output, 7).contains("\nPip waddled to 20,4.\n")
-    expect round_of(output, 7).contains("\nYou are at 21,4 on fresh snow")
-  })
-}
-
-test "the forecast misses a crash that polish elsewhere brings" with scenarios {
-  with_game(() => {
-    output = play_words("--seed 2441", "e c c c e q")
-    expect round_of(output, 6).contains(" q: 19,10  ")
-    expect round_of(output, 7).count(": CRASH") == 9
-  })
-}
-
-test "the forecast's warning is a false alarm if the rival waddles off" with scenarios {
-  with_game(() => {
-    output = play_words("--seed 559", "d c d d w q")
-    expect round_of(output, 6).contains(" q: 18,9 B then CRASH ")
-    expect round_of(output, 7).contains("\nBruno waddled to 19,8.\n")
-    expect round_of(output, 7).contains(" q: 20,7 M slick ")
-  })
-}
-
-test "easing off can lead a rival into a crash" with scenarios {
-  with_game(() => {
-    output = play_words("--easy --seed 831", "d d q a")
-    eased_off = "Pip looked back, and eased off."
-    expect round_of(output, 4).starts_with("Round 4\n{eased_off}\nPip slid to 12,8.\n")
-    expect round_of(output, 5)
-      .starts_with("Round 5\n{eased_off}\nPip hit a rock beside 12,8. CRASH!\n")
-    expect round_of(output, 6).starts_with("Round 6\nPip saw stars, and missed a turn.\n")
-  })
-}
-
-test "a detour can lead a rival into a crash" with scenarios {
-  with_game(() => {
-    output = play_words("--seed 294", "d e d d")
-    expect round_of(output, 4)
-      .contains("\nBruno slid to 16,1. A detour, just to polish your bend!\n")
-    expect round_of(output, 5).contains("\nBruno hit a rock beside 18,1. CRASH!\n")
-  })
-}
-
 test "polish that's laid after every rival is home reaches the second run" with scenarios {
   (last_move, landing) = each(("x", "2,7"), ("", "1,7"))
   with_game(() => {
@@ -689,45 +742,4 @@ test "polish that's laid after every rival is home reaches the second run" with 
     expect second.lines()[1].ends_with("Bruno 0,7")
     expect round_of(second, 1).contains("\nBruno slid to {landing}.\n")
   })
-}
-
-// Plays the game's own rounds from these poses. There's no input, so the player quits at once.
-fn expect_rivals_to_finish(course: Slope, poses: [Pose]) {
-  // Standard input may be a file, so its reader needs a disk too, though nothing is read from it.
-  with Stdin = FakeStdin.new([]), Fs, Disk, FileInfo, FileControl = FakeDisk.new() {
-    var race = Race.starting_at(course, poses), player = Player { input: io.stdin() }
-    while not race.is_over() {
-      expect race.round <= slope.length + 10  // That's time enough to waddle all the way.
-      play_round(edit race, Game { has_easy_rivals: false, cup: none }, edit player)
-    }
-
-    expect [Penguin.pip, :bruno, :mako].all(rival => race.bird(rival).status is :finished(_))
-  }
-}
-
-test "a rival doesn't wait forever behind a player who quit on its only way down" {
-  (seed, pip, you) = each(
-    (2, pose_at(43, 11), pose_at(44, 10)),
-    (37, pose_at(41, 11), pose_at(42, 10)),
-    (274, pose_at(62, 3), pose_at(63, 4)),
-  )
-  course = terrain.generate(seed)
-  by_the_sea = pose_at(71, course.columns[71].find(:fresh) else panic("the valley has an end"))
-  expect_rivals_to_finish(course, [pip, by_the_sea, by_the_sea, you])
-}
-
-test "the rivals finish from any places and speeds, however the snow is polished" (seed: Int) {
-  set_time_limit(120s)
-  var course = terrain.generate(seed), rng = random.new(seed)
-  polish_at_random(edit course, edit rng)
-  snow = snow_squares(course)
-
-  // The birds start close together, so that they get in each other's way.
-  first = rng.below(snow.size - 20)
-  poses = Penguin.all.map(_ => {
-    square = snow[first + rng.below(21)]
-    pose_at(square.column, square.row, rng.between(0, 5), rng.between(-3, 3))
-  })
-
-  expect_rivals_to_finish(course, poses)
 }
