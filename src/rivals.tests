@@ -1,15 +1,20 @@
 import random
-import ./helpers { polish_at_random, pose_at, race_on, sketch, slide, snow_squares }
+import ./helpers { polish_at_random, pose_at, race_on, slide, snow_squares }
 import ./planning { all_moves }
 import ./terrain
 import ./slope
 
 const stand_in = Style { foresight: 3, spite: 0 }
 
-fn pip_alone(rows: [Str], pose: Pose) -> Race {
-  var race = Race.starting_at(sketch(rows), [pose, pose_at(0, 10), pose_at(0, 11), pose_at(0, 12)])
-  race.retire(:you)
-  race
+fn race_after(race: Race, penguin: Penguin, move: Move) -> Race {
+  var after = copy race
+  _ = after.play(penguin, move)
+  after
+}
+
+// Whether the player, holding the line that's expected now, would go wide once this move is played.
+fn spoils_line(race: Race, penguin: Penguin, move: Move) -> Bool {
+  goes_wide(race_after(race, penguin, move).course, race.bird(:you).pose, expected_line(race))
 }
 
 // Runs a whole race with a stand-in for the player, and shows each choice to `watch` first.
@@ -32,18 +37,18 @@ fn watch_race(seed: Int, watch: fn(Race, Penguin, Choice)) {
 }
 
 test "a rival finds the one safe move" {
-  race = pip_alone(["....#", "#####"], pose_at(0, 0, 4))
+  race = race_on(["....#", "#####"], you: pose_at(0, 10), pip: pose_at(0, 0, 4))
   style = style_of(each(:pip, :bruno, :mako)) else panic("a rival has a style")
   expect choose(race, :pip, style).move == slide(-1, 0)
 }
 
 test "a rival that has to crash still moves" {
-  var race = pip_alone([".#", "##"], pose_at(0, 0, 4))
+  var race = race_on([".#", "##"], you: pose_at(0, 10), pip: pose_at(0, 0, 4))
   expect race.play(:pip, choose(race, :pip, stand_in).move).outcome.ending == :crashed
 }
 
 test "a rival brakes for a wall that is three moves away" {
-  race = pip_alone([".......#", "########"], pose_at(0, 0, 4))
+  race = race_on([".......#", "########"], you: pose_at(0, 10), pip: pose_at(0, 0, 4))
   expect choose(race, :pip, Style { foresight: 1, spite: 0 }).move == slide(1, 0)
   expect choose(race, :pip, Style { foresight: 3, spite: 0 }).move == slide(-1, 0)
 }
@@ -58,11 +63,8 @@ test "a rival will leave its best line just to send the player wide" {
 
       style = style_of(penguin) else panic("the stand-in has no spite")
       expect choose(race, penguin, Style { ..style, spite: 0 }).move != choice.move
-
-      var after = copy race
-      _ = after.play(penguin, choice.move)
       expect not goes_wide(race.course, race.bird(:you).pose, expected_line(race))
-      expect goes_wide(after.course, race.bird(:you).pose, expected_line(race))
+      expect spoils_line(race, penguin, choice.move)
     })
   }
 
@@ -75,12 +77,10 @@ test "a move is mischief when it spoils the player's line, and on purpose when s
   for seed in 1..=6 {
     watch_race(seed, (race, penguin, choice) => {
       style = style_of(penguin) else return
-      var after = copy race
-      _ = after.play(penguin, choice.move)
-      if goes_wide(after.course, race.bird(:you).pose, expected_line(race)) {
+      if spoils_line(race, penguin, choice.move) {
         best = choose(race, penguin, Style { ..style, spite: 0 }).move
         expect choice.mischief == if choice.move == best { :in_passing } else { :on_purpose }
-        expect after.course != race.course
+        expect race_after(race, penguin, choice.move).course != race.course
       } else {
         expect choice.mischief == :harmless
       }
@@ -105,9 +105,7 @@ test "every bird reaches the shore, and crashes only when it has to" {
 
 fn time_after(race: Race, penguin: Penguin, move: Move) -> Int? {
   if not motion.is_allowed(race.course, race.bird(penguin).pose, move) { return none }
-  var after = copy race
-  _ = after.play(penguin, move)
-  :finished(time) = after.bird(penguin).status else return none
+  :finished(time) = race_after(race, penguin, move).bird(penguin).status else return none
   time
 }
 
@@ -206,9 +204,7 @@ test "easing off is remarked on when it spoils the player's line, but never as a
         return
       }
 
-      var after = copy race
-      _ = after.play(penguin, choice.move)
-      spoils = goes_wide(after.course, race.bird(:you).pose, expected_line(race))
+      spoils = spoils_line(race, penguin, choice.move)
       expect choice.mischief == if spoils { :in_passing } else { :harmless }
       seen.push_unique(choice.mischief)
     })
