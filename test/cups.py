@@ -2,8 +2,10 @@
 """Referees cups of every length, with a player who sometimes retires, quits or asks for a table."""
 import sys
 
-from referee import NEXT_RACE, Referee, assert_met, play
+from player import play
+from referee import Referee, assert_met
 from rules import FIRST_STARTS
+from screens import NEXT_RACE
 
 for seed in range(int(sys.argv[1]) if len(sys.argv) > 1 else 30):
     print("cup", seed)

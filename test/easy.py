@@ -2,7 +2,8 @@
 """Referees single races and cups against easy rivals."""
 import sys
 
-from referee import Referee, assert_met, play
+from player import play
+from referee import Referee, assert_met
 
 for seed in range(int(sys.argv[1]) if len(sys.argv) > 1 else 50):
     print("slope", seed)

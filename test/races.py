@@ -2,7 +2,8 @@
 """Referees two single races on each slope, and quits partway through one of them."""
 import sys
 
-from referee import Referee, assert_met, play
+from player import play
+from referee import Referee, assert_met
 
 for seed in range(int(sys.argv[1]) if len(sys.argv) > 1 else 100):
     print("slope", seed)

@@ -1,4 +1,4 @@
-"""A plain version of the rules in README.md and NOTES.md, for referee.py to go by.
+"""A plain version of the rules in README.md and NOTES.md, for referee.py and screens.py to go by.
 
 A square is (column, row), a velocity or a nudge is (downhill, sideways), and a move is
 ("slide", nudge) or ("waddle", nudge).
