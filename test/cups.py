@@ -17,9 +17,9 @@ script = [*"edddxazsddwwdxxww", "", *"ddwsddxdxwsscdded"]
 Referee(*play(19, None, 2, script)).cup(19, 2)
 
 assert_met(
-    *[("start", square) for square in FIRST_STARTS.values()],
-    *[("complete cup", slopes) for slopes in range(1, 6)],
-    ("table", "Your move?"),
-    ("table", NEXT_RACE),
+    *[("player started at", square) for square in FIRST_STARTS.values()],
+    *[("complete cup of", slopes) for slopes in range(1, 6)],
+    ("table asked for at", "Your move?"),
+    ("table asked for at", NEXT_RACE),
     "unfinished cup",
 )

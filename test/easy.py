@@ -4,6 +4,7 @@ import sys
 
 from player import play
 from referee import Referee, assert_met
+from rules import ENDINGS
 
 for seed in range(int(sys.argv[1]) if len(sys.argv) > 1 else 50):
     print("slope", seed)
@@ -18,7 +19,9 @@ Referee(lines, typed, easy=True).single_race()
 assert sum("Splash!" in line for line in lines[: lines.index("Round 80")]) == 3
 
 assert_met(
-    *[("eased off", how) for how in ("clear", "drift", "crash", "sea", "dazed", "polished bend")],
+    *[("easing off ended", how) for how in ENDINGS],
+    ("eased off while the player was", "dazed"),
+    "polished a bend by easing off",
     "unsafe to ease off",
-    ("complete cup", 2),
+    ("complete cup of", 2),
 )

@@ -8,8 +8,8 @@ from collections import Counter, deque
 
 import screens
 from player import play
-from rules import FIRST_STARTS, LENGTH, NAMES, NUDGES, WIDTH, Bird, Race
-from rules import allowed_legs, attempt, cup_rows, cup_starts
+from rules import ENDINGS, FIRST_STARTS, LENGTH, NAMES, NUDGES, WIDTH, Bird, Race
+from rules import attempt, cup_rows, cup_starts
 from screens import ASIDE, MENU_CELL, NEXT_RACE, REFUSAL, RULER
 
 RUN_UP = 8
@@ -48,39 +48,32 @@ class Referee:
     def set_status(self, name, status, line):
         assert self.read(1) == [line], line
         self.races = [race.change(name, status=status) for race in self.races]
-        met[status] += 1
 
     def rival_turn(self, name):
         eased = self.lines[0] == f"{name} looked back, and eased off."
-        printed, races = self.read(1 + eased)[-1], []
-        assert not (eased and "detour" in printed), printed
+        printed = self.read(1 + eased)[-1]
         line, remarked = ASIDE.subn("", printed)
-        for race in self.races:
-            # It may crash only if it has no safe move.
-            legs = allowed_legs(race.snow, race.birds[name])
-            legs = [leg for leg in legs if leg.ending != "crash"] or legs
+        assert not (eased and "detour" in printed), printed
 
-            # An easy rival eases off exactly when it's well ahead and may brake.
-            is_due = self.easy and race.is_well_ahead(name)
-            brake = attempt(race.snow, race.birds[name], ("slide", NUDGES["a"]))
-            if eased != (is_due and brake in legs):
-                continue
-            met["unsafe to ease off"] += is_due and not eased
-            legs = [brake] if eased else legs
+        self.keep([race for race in self.races if race.eases_off(name) == eased], printed)
+        is_due = self.races[0].is_due_to_ease_off(name)
+        tries = [
+            (race, race.play(name, leg, self.round))
+            for race in self.races
+            for leg in race.rival_legs(name, self.round)
+            if screens.remark(name, leg) == line
+        ]
 
-            # Otherwise it takes the sea if it can, as early as it can.
-            times = {leg: race.play(name, leg, self.round).birds[name].time for leg in legs}
-            earliest = min((time for time in times.values() if time is not None), default=None)
-            legs = [leg for leg in legs if times[leg] == earliest]
-            played = [race.play(name, leg, self.round) for leg in legs if screens.remark(name, leg) == line]
-
-            # It's said to have polished a bend only if it polished some snow.
-            races += [after for after in played if not remarked or after.snow != race.snow]
+        # It's said to have polished a bend only if it polished some snow.
+        races = [after for before, after in tries if not remarked or after.snow != before.snow]
         self.keep(races, printed)
-        met["polished bend"] += remarked
-        met["eased off" if eased else "rival", races[0].birds[name].legs[-1].ending] += 1
-        met["eased off", self.status("You")] += eased
-        met["eased off", "polished bend"] += eased and remarked
+
+        ending = self.races[0].birds[name].legs[-1].ending
+        met["easing off ended" if eased else "rival's move ended", ending] += 1
+        met["polished a bend"] += remarked
+        met["polished a bend by easing off"] += eased and remarked
+        met["eased off while the player was", self.status("You")] += eased
+        met["unsafe to ease off"] += is_due and not eased
 
     def read_reply(self, question):
         """Returns the first line typed that wasn't a request for the table."""
@@ -91,7 +84,7 @@ class Referee:
             if command != "table":
                 return command
             assert self.read(5) == self.table
-            met["table", question] += 1
+            met["table asked for at", question] += 1
 
     def player_turn(self):
         heading, _, *rows = self.read(5)
@@ -105,6 +98,7 @@ class Referee:
         while True:
             command = self.read_reply("Your move?")
             if command in ("quit", "retire"):
+                met["player gave up"] += 1
                 return self.set_status("You", "retired", "You sat down to watch the others finish.")
 
             move = ("waddle" if command.startswith("waddle") else "slide", NUDGES[command[-1]])
@@ -117,13 +111,13 @@ class Referee:
 
         tries = [(race, leg) for race, leg in tries if leg and screens.remark("You", leg) == line]
         self.keep([race.play("You", leg, self.round) for race, leg in tries], line)
-        met["player", tries[0][1].ending] += 1
+        met["player's move ended", tries[0][1].ending] += 1
 
     def race(self, snows, starts):
         """Referees one race, which has to begin on one of these slopes."""
         self.round = 0
         birds = {name: Bird(starts[name]) for name in NAMES}
-        self.races = [Race(snow, birds, snow) for snow in snows]
+        self.races = [Race(snow, birds, snow, self.easy) for snow in snows]
         while any(self.status(name) in ("racing", "dazed") for name in NAMES):
             self.round += 1
             assert self.read(2) == ["", f"Round {self.round}"]
@@ -132,6 +126,7 @@ class Referee:
                     self.expect(self.read(1 + WIDTH), screens.course_chart)
                 if self.status(name) == "dazed":
                     self.set_status(name, "racing", f"{name} saw stars, and missed a turn.")
+                    met["missed turn"] += 1
                 elif self.status(name) == "racing" and name == "You":
                     self.player_turn()
                 elif self.status(name) == "racing":
@@ -160,7 +155,7 @@ class Referee:
                 f"Race {number} of {len(runs)}: slope {slope}, {run} run",
                 "Start: " + ", ".join(f"{name} {screens.text(at)}" for name, at in starts.items()),
             ]
-            met["start", starts["You"]] += 1
+            met["player started at", starts["You"]] += 1
             if run == "first":
                 self.race([untouched_snow(play(slope, quit_after=0)[0])], starts)
             else:
@@ -172,12 +167,14 @@ class Referee:
 
         winners = [row.name for row in cup_rows(results) if row.place == 1]
         assert list(self.lines) == [" and ".join(winners) + " won the cup!"]
-        met["complete cup", slopes] += 1
+        met["complete cup of", slopes] += 1
 
 
 def assert_met(*more_cases):
     print(met)
-    hows = ("clear", "drift", "crash", "sea")
-    endings = [(who, how) for who in ("rival", "player") for how in hows]
-    others = ["refusal", "retired", "racing", "marked slide", "way out", "polished bend"]
-    assert all(met[case] for case in [*endings, *others, *more_cases])
+    moves = ("rival's move ended", "player's move ended")
+    endings = [(move, how) for move in moves for how in ENDINGS]
+    turns = ["refusal", "player gave up", "missed turn", "polished a bend"]
+    menus = ["marked slide", "way out"]
+    unmet = [case for case in [*endings, *turns, *menus, *more_cases] if not met[case]]
+    assert not unmet, unmet

@@ -12,6 +12,7 @@ FIRST_STARTS = {"Bruno": (6, 5), "Pip": (4, 3), "Mako": (2, 9), "You": (0, 7)}
 POINTS = {1: 5, 2: 3, 3: 2, 4: 1, None: 0}
 NUDGES = dict(zip("qweasdzxc", [(dx, dy) for dy in (-1, 0, 1) for dx in (-1, 0, 1)]))
 MOVES = [(kind, nudge) for kind in ("slide", "waddle") for nudge in NUDGES.values()]
+ENDINGS = ["clear", "drift", "crash", "sea"]
 GLIDE = {"-": 1, "=": 2}
 POLISHED = {"*": ".", ".": "-", "-": "=", "=": "="}
 
@@ -19,7 +20,7 @@ POLISHED = {"*": ".", ".": "-", "-": "=", "=": "="}
 class Leg(NamedTuple):
     kind: str
     path: tuple
-    ending: str  # clear, drift, crash or sea
+    ending: str  # one of ENDINGS
     velocity: tuple
     columns: int  # how far downhill it was aimed
 
@@ -87,6 +88,7 @@ class Race(NamedTuple):
     snow: tuple  # a string for each row
     birds: dict
     first_snow: tuple
+    has_easy_rivals: bool
 
     def change(self, name, **fields):
         return self._replace(birds={**self.birds, name: self.birds[name]._replace(**fields)})
@@ -95,10 +97,32 @@ class Race(NamedTuple):
         return {name: bird.time for name, bird in self.birds.items() if bird.status == "finished"}
 
     def is_well_ahead(self, name):
-        """Whether an easy rival should ease off, if it can."""
         rival, you = self.birds[name], self.birds["You"]
         lead = rival.square[0] - you.square[0]
         return lead >= 5 and rival.velocity[0] >= 2 and you.status in ("racing", "dazed")
+
+    def is_due_to_ease_off(self, name):
+        return self.has_easy_rivals and self.is_well_ahead(name)
+
+    def brake(self, name):
+        return attempt(self.snow, self.birds[name], ("slide", NUDGES["a"]))
+
+    def safest_legs(self, name):
+        """A rival may crash only if it has no safe move."""
+        legs = allowed_legs(self.snow, self.birds[name])
+        return [leg for leg in legs if leg.ending != "crash"] or legs
+
+    def eases_off(self, name):
+        return self.is_due_to_ease_off(name) and self.brake(name) in self.safest_legs(name)
+
+    def rival_legs(self, name, round_number):
+        """Lists what a rival may do. Unless it eases off, it takes the sea as early as it can."""
+        if self.eases_off(name):
+            return [self.brake(name)]
+        legs = self.safest_legs(name)
+        times = {leg: self.play(name, leg, round_number).birds[name].time for leg in legs}
+        earliest = min((time for time in times.values() if time is not None), default=None)
+        return [leg for leg in legs if times[leg] == earliest]
 
     def play(self, name, leg, round_number):
         rows, bird = [list(row) for row in self.snow], self.birds[name]
