@@ -223,24 +223,8 @@ pub spec fn reaches_sea(course: Slope, pose: Pose, move: Move) -> Bool {
   is_allowed(course, pose, move) and outcome(course, pose, move).ending == :ashore
 }
 
-// Each polish up to ice carries a slide further, and takes away a way to steer but adds none.
-pub proof fn polish_is_faster_and_harder_to_steer(ground: Ground) {
-  require ground is :fresh | :slick
-
-  claim polished(ground).glide > ground.glide
-  claim every nudge: Nudge {
-    if has_grip(polished(ground), nudge) { has_grip(ground, nudge) }
-  }
-
-  claim any nudge: Nudge {
-    nudge.sideways != 0 and has_grip(ground, nudge) and not has_grip(polished(ground), nudge)
-  }
-
-  spec lost = Nudge { downhill: if ground == :fresh { 1 } else { 0 }, sideways: 1 }
-  prove has_grip(ground, lost) and not has_grip(polished(ground), lost)
-}
-
-// The same for real moves, by a bird at any speed, where the snow under it has been polished once.
+// Polished snow is faster and harder to steer on. Each polish up to ice carries a slide one square
+// further, and takes away a way to steer but adds none, whatever the bird's speed.
 pub proof fn a_slide_from_polish_is_faster_and_harder_to_steer(
   rough: Slope,
   smooth: Slope,

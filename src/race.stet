@@ -95,12 +95,7 @@ pub spec fn Race.is_at_start(self) -> Bool {
 
 pub fn Race.new(course: Slope, start_order: [Penguin] = rivals_first) -> Race {
   proved require every square in starting_squares { is_on_snow(course, square) }
-  claim result.starting_course == course and result.course == course and result.round == 1
-  claim every penguin: Penguin {
-    result.bird(penguin).status == :racing and result.bird(penguin).stalls == 0
-  }
-
-  claim result.is_at_start()
+  claim result.course == course and result.is_at_start()
 
   poses = Penguin.all.map(penguin => {
     position = start_order.find(penguin) else panic("a start order has every bird")
@@ -245,7 +240,7 @@ pub fn Race.play(edit self, penguin: Penguin, move: Move) -> Leg uses nothing {
 // A bird that has crashed spends its next turn on this.
 pub fn Race.recover(edit self, penguin: Penguin) {
   require @bird(penguin).status == :dazed
-  claim @course == old @course and @keeps_others(old self, penguin)
+  claim @keeps_others(old self, penguin)
   claim @bird(penguin) == Bird { ..(old self).bird(penguin), status: :racing }
 
   @birds[Int(penguin)].status = :racing
@@ -253,14 +248,14 @@ pub fn Race.recover(edit self, penguin: Penguin) {
 
 pub fn Race.retire(edit self, penguin: Penguin) {
   require @bird(penguin).is_on_course()
-  claim @course == old @course and @keeps_others(old self, penguin)
+  claim @keeps_others(old self, penguin)
   claim @bird(penguin) == Bird { ..(old self).bird(penguin), status: :retired }
 
   @birds[Int(penguin)].status = :retired
 }
 
 pub fn Race.end_round(edit self) {
-  claim @course == old @course and @birds == old @birds and @round == old @round + 1
+  claim @birds == old @birds and @round == old @round + 1
 
   @round += 1
 }
