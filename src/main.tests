@@ -148,6 +148,37 @@ test "help, nonsense and refused moves don't cost a turn" with scenarios {
 
 // ---- The menu ----
 
+test "a whole round is printed as README.md shows it" with scenarios {
+  with_game(() => {
+    expect round_of(play_words("--seed 3094", "e e c"), 4).starts_with("""
+      Round 4
+      Pip slid to 14,3. That polished a bend on your line.
+      Bruno slid to 16,4.
+      Mako slid to 11,2. A detour, just to polish your bend!
+         0         10        20        30        40        50        60        70
+       0 ########################################################################~~~
+       1 ##########.....#########################################################~~~
+       2 #########.-M....#########...#############.......###########......#######~~~
+       3 ....-=@-==x=-=P..#######..***###########**.......######......##.....####~~~
+       4 ...--..==.***.--B..............########................***.*.##......###~~~
+       5 ..-...=....#....................######...........*......................~~~
+       6 .-...-....*#*.......**......#***........................................~~~
+       7 -...-......**..............*#*..**......................................~~~
+       8 ...-......#####.......................*.................................~~~
+       9 ..-......#######.........###.............#######...........######.......~~~
+      10 #################***....#####...........#########...***#############....~~~
+      11 ###############################...#....##############################...~~~
+      12 ################################......##################################~~~
+      You are at 6,3 on slick snow (glide +1), going 3 downhill and 1 north.
+                 brake -1               coast 0                paddle +1
+      north -1   q: (no grip)           w: CRASH               e: (no grip)
+      hold   0   a: CRASH               s: CRASH               d: 11,2 M then CRASH
+      south +1   z: (no grip)           x: 10,3 ice            c: (no grip)
+      Your move? (a letter, help or quit)
+      """)
+  })
+}
+
 test "help explains the menu's warnings" with scenarios {
   with_game(() => {
     (_, asked) = play_words("--seed 7", "help").cut_text("Your move?")
